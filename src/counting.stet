@@ -25,12 +25,110 @@ pub data Stoppage {
 pub data Call { arrived: Minute, completed: Minute, sailed: Minute, stoppages: List<Stoppage> }
   where arrived <= completed <= sailed
 
+// The contract's rule for one hatch in one minute, in the words that the claims use.
+pub spec fn is_excused(
+  stoppages: [Stoppage],
+  exceptions: [Cause],
+  hatch: Int,
+  minute: Int,
+) -> Bool {
+  any stoppage in stoppages {
+    stoppage.from <= minute < stoppage.to
+      and exceptions.has(stoppage.cause)
+      and (stoppage.hatches.size == 0 or stoppage.hatches.has(hatch))
+  }
+}
+
+pub spec fn unexcused(
+  stoppages: [Stoppage],
+  exceptions: [Cause],
+  hatches: Int,
+  minute: Int,
+) -> Int {
+  range_list(1, hatches + 1).count(hatch => not is_excused(stoppages, exceptions, hatch, minute))
+}
+
+// Says that `line` has `minute` right. The hatches that nothing excuses are taken from the
+// allowance as far as it goes, and the rest are demurrage.
+pub spec fn is_right(line: Line, call: Call, rules: Rules, minute: Int) -> Bool {
+  left = line.left - line.allowance * (minute - line.from)
+  exceptions = if left > 0 { rules.exceptions } else { rules.exceptions_on_demurrage }
+  due = if minute < call.completed {
+    unexcused(call.stoppages, exceptions, rules.hatches, minute)
+  } else {
+    0
+  }
+
+  line.allowance == min(due, left) and line.demurrage == due - line.allowance
+}
+
+// Says that a line harms neither side. It counts no less than nothing and no more than the whole
+// ship, it doesn't overdraw the allowance, and it only charges if it leaves none.
+pub spec fn is_fair(line: Line, hatches: Int) -> Bool {
+  line.allowance >= 0
+    and line.demurrage >= 0
+    and line.allowance + line.demurrage <= hatches
+    and left_after(line) >= 0
+    and (line.demurrage == 0 or left_after(line) == 0)
+}
+
+spec fn left_after(line: Line) -> Int { line.left - line.allowance * (line.to - line.from) }
+
+// Says that each line starts with the allowance that the one before it left.
+pub spec fn counts_down(lines: [Line], allowance: Int) -> Bool {
+  (lines.size == 0 or lines[0].left == allowance)
+    and every at in 1..lines.size { lines[at].left == left_after(lines[at - 1]) }
+}
+
+// Says that `sheet` is the right statement of a call that begins with `allowance` in hand.
+pub spec fn is_statement(sheet: Timesheet, call: Call, rules: Rules, allowance: Int) -> Bool {
+  sheet.from == call.arrived
+    and sheet.to == call.sailed
+    and counts_down(sheet.lines, allowance)
+    and every line in sheet.lines {
+      is_fair(line, rules.hatches)
+        and every minute in line.from..line.to { is_right(line, call, rules, minute) }
+    }
+    and 0 <= sheet.allowance_used <= allowance
+    and (sheet.demurrage == 0 or sheet.allowance_used == allowance)
+}
+
+// **Once on demurrage, always on demurrage.** With no allowance left, a minute of the cargo's time
+// is charged in full unless a stoppage that still applies is going on.
+pub proof fn only_listed_exceptions_stop_demurrage(
+  line: Line,
+  call: Call,
+  rules: Rules,
+  minute: Int,
+) {
+  require is_right(line, call, rules, minute), minute < call.completed
+  require line.left - line.allowance * (minute - line.from) == 0
+  require every stoppage in call.stoppages {
+    not (stoppage.from <= minute < stoppage.to
+      and rules.exceptions_on_demurrage.has(stoppage.cause))
+  }
+
+  claim line.demurrage == rules.hatches
+}
+
 // Returns the statement of a call that begins with `allowance` hatch-minutes in hand.
 pub fn count(call: Call, rules: Rules, allowance: Int) -> Timesheet {
   require allowance >= 0
+  claim is_statement(result, call, rules, allowance)
 
   var sheet = Timesheet.new(call.arrived), left = allowance
   while sheet.to < call.sailed {
+    invariant left >= 0 and sheet.from == call.arrived and sheet.to <= call.sailed
+    invariant counts_down(sheet.lines, allowance)
+    invariant left == if sheet.lines.last() is some(last) { left_after(last) } else { allowance }
+    invariant every done in sheet.lines {
+      every minute in done.from..done.to { is_right(done, call, rules, minute) }
+    }
+
+    invariant every done in sheet.lines { is_fair(done, rules.hatches) }
+    invariant left <= allowance and sheet.allowance_used == allowance - left
+    invariant sheet.demurrage == 0 or left == 0
+
     line = next_line(call, rules, sheet.to, left)
     left = line.left_after()
     sheet.add(line)
@@ -43,6 +141,9 @@ pub fn count(call: Call, rules: Rules, allowance: Int) -> Timesheet {
 // allowance runs out.
 fn next_line(call: Call, rules: Rules, from: Minute, left: Int) -> Line {
   require from < call.sailed, left >= 0
+  claim result.from == from and result.to <= call.sailed and result.left == left
+  claim every minute in result.from..result.to { is_right(result, call, rules, minute) }
+  claim is_fair(result, rules.hatches)
 
   if from >= call.completed {
     return Line {
@@ -69,8 +170,13 @@ fn next_line(call: Call, rules: Rules, from: Minute, left: Int) -> Line {
 
 // Returns how many of the ship's hatches no excepted stoppage holds.
 fn hatches_counting(current: [Stoppage], exceptions: [Cause], hatches: HatchCount) -> Int {
+  claim 0 <= result <= hatches
+  claim result == range_list(1, hatches + 1).count(hatch => not is_held(current, exceptions, hatch))
+
   var counting = 0
   for hatch in 1..hatches + 1 {
+    invariant counting == range_list(1, hatch).count(done => not is_held(current, exceptions, done))
+
     if not current.any(stoppage => exceptions.has(stoppage.cause) and stoppage.holds(hatch)) {
       counting += 1
     }
@@ -79,10 +185,22 @@ fn hatches_counting(current: [Stoppage], exceptions: [Cause], hatches: HatchCoun
   counting
 }
 
+spec fn is_held(current: [Stoppage], exceptions: [Cause], hatch: Int) -> Bool {
+  any stoppage in current {
+    exceptions.has(stoppage.cause) and (stoppage.hatches.size == 0 or stoppage.hatches.has(hatch))
+  }
+}
+
 fn Stoppage.holds(self, hatch: Int) -> Bool { @hatches.is_empty() or @hatches.has(hatch) }
 
 // Returns the first minute after `now` at which a stoppage begins or ends, or the cargo completes.
 fn next_change(call: Call, now: Minute) -> Minute {
+  require now < call.completed
+  claim now < result <= call.completed
+  claim every stoppage in call.stoppages {
+    not (now < stoppage.from < result) and not (now < stoppage.to < result)
+  }
+
   var change = call.completed
   for stoppage in call.stoppages {
     if now < stoppage.from < change { change = stoppage.from }

@@ -40,7 +40,7 @@ test "the minute in which the allowance runs out is shared" {
 test "a remark names each stoppage, and nothing counts after the cargo is completed" {
   stoppages = [stop(:rain, 5, 30, [1]), stop(:strike, 5, 30)]
   sheet = count(Call { arrived: 0, completed: 10, sailed: 40, stoppages }, rules, 0)
-  expect sheet.demurrage() == 40 and sheet.lines[2].remark == "cargo completed"
+  expect sheet.demurrage == 40 and sheet.lines[2].remark == "cargo completed"
 
   in_time = count(Call { arrived: 0, completed: 10, sailed: 10, stoppages }, rules, 99)
   expect in_time.lines.map(line => line.remark)
@@ -98,7 +98,7 @@ test "one more stoppage never raises the bill, and a repeated one changes nothin
   allowance: Allowance,
 ) {
   terms = Rules { ..rules, hatches: 3 }
-  with_extra = count(drawn_call(drawn + [extra]), terms, allowance).demurrage()
-  expect with_extra <= count(drawn_call(drawn), terms, allowance).demurrage()
-  expect with_extra == count(drawn_call([extra] + drawn + [extra]), terms, allowance).demurrage()
+  with_extra = count(drawn_call(drawn + [extra]), terms, allowance).demurrage
+  expect with_extra <= count(drawn_call(drawn), terms, allowance).demurrage
+  expect with_extra == count(drawn_call([extra] + drawn + [extra]), terms, allowance).demurrage
 }

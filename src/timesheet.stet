@@ -32,6 +32,8 @@ pub type Timesheet {
   pub readonly from: Minute,
   pub readonly to: Minute,
   pub readonly lines: List<Line>,
+  pub readonly allowance_used: Int = 0,
+  pub readonly demurrage: Int = 0,
 }
   claim @from <= @to
   // **Exactly once.** Each minute is on one line, and no line has a minute from outside.
@@ -45,6 +47,8 @@ pub type Timesheet {
     @lines[0].from == @from and @lines[@lines.size - 1].to == @to
   }
   claim every at in 1..@lines.size { @lines[at - 1].to == @lines[at].from }
+  claim @allowance_used == @lines.sum(line => line.allowance * (line.to - line.from))
+  claim @demurrage == @lines.sum(line => line.demurrage * (line.to - line.from))
 
 pub fn Timesheet.new(from: Minute) -> Timesheet { Timesheet { from, to: from, lines: [] } }
 
@@ -52,17 +56,15 @@ pub fn Timesheet.add(edit self, take line: Line) {
   require line.from == @to
 
   @to = line.to
+  @allowance_used += line.allowance * line.minutes()
+  @demurrage += line.demurrage * line.minutes()
   @lines.push(line)
 }
-
-pub fn Timesheet.allowance_used(self) -> Int { @lines.sum(line => line.allowance * line.minutes()) }
-
-pub fn Timesheet.demurrage(self) -> Int { @lines.sum(line => line.demurrage * line.minutes()) }
 
 test "the totals weigh each line by its length" {
   var sheet = Timesheet.new(10)
   sheet.add(Line { from: 10, to: 14, allowance: 3, demurrage: 0, left: 13, remark: "" })
   sheet.add(Line { from: 14, to: 15, allowance: 1, demurrage: 2, left: 1, remark: "" })
   sheet.add(Line { from: 15, to: 17, allowance: 0, demurrage: 5, left: 0, remark: "" })
-  expect sheet.to == 17 and sheet.allowance_used() == 13 and sheet.demurrage() == 12
+  expect sheet.to == 17 and sheet.allowance_used == 13 and sheet.demurrage == 12
 }
