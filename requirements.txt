@@ -1,0 +1,1 @@
+# files: legacy/port_time.py
