@@ -1,0 +1,89 @@
+// A port's local time. People write and read that, but time is counted in real minutes, so that
+// none is lost or counted twice when the clocks change.
+import time
+import tzdata
+import zone
+import ./timesheet { Minute }
+
+pub type PortClock { name: Text, time_zone: zone.Zone }
+
+pub PortClock is Shown, FromText {
+  misfit = "must be a time zone, such as Europe/Athens"
+
+  fn text(self) -> Text { @name }
+  fn read(name: Str) -> PortClock? { PortClock { name, time_zone: try tzdata.load(name) } }
+}
+
+pub table BadTime | message: Str {
+  malformed       | "a time must look like 2026-04-09 14:30"
+  too_early       | "that time is too long ago"
+  skipped         | "the port's clocks skipped that time"
+  repeated        | "the port's clocks showed that time twice, so add its offset, as in 03:30+02:00"
+}
+
+fn moment(minute: Minute) -> Moment { Moment.from_seconds(minute * 60) }
+
+// Returns none before 1970, or in a zone that was still some seconds off a whole minute.
+fn whole_minute(at: Moment) -> Minute? {
+  if at.seconds() % 60 != 0 { return none }
+  Minute.of(at.seconds() / 60)
+}
+
+// Reads a local time, or a time with its own offset from UTC.
+pub fn PortClock.parse(self, text: Str) -> Minute {
+  parsed = zone.parse("%Y-%m-%d %H:%M", text)
+    else zone.parse("%Y-%m-%d %H:%M%z", text)
+    else fail BadTime.malformed
+  at = match parsed.moment_in(@time_zone) {
+    :unique(only) => only
+    :ambiguous(_, _) => fail BadTime.repeated
+    :skipped(_, _) => fail BadTime.skipped
+  }
+
+  whole_minute(at) else fail BadTime.too_early
+}
+
+// Adds the offset to a time that the clocks showed twice.
+pub fn PortClock.show(self, minute: Minute) -> Text {
+  at = moment(minute)
+  is_repeated = @time_zone.to_moment(@time_zone.to_local(at)) is :ambiguous(_, _)
+  @time_zone.format(if is_repeated { "%a %d %b %H:%M%:z" } else { "%a %d %b %H:%M" }, at)
+}
+
+pub fn PortClock.date(self, minute: Minute) -> time.Date {
+  @time_zone.to_local(moment(minute)).date
+}
+
+// Returns when a date in the holiday calendar's years begins and ends.
+pub fn PortClock.day(self, date: time.Date) -> (Minute, Minute) {
+  next = date.plus_days(1) else panic("the calendar ends long before the year 9999")
+  (@midnight(date), @midnight(next))
+}
+
+fn PortClock.midnight(self, date: time.Date) -> Minute {
+  whole_minute(@time_zone.start_of_day(date)) else panic("the calendar begins long after 1970")
+}
+
+fn athens() -> PortClock { PortClock.read("Europe/Athens") else panic("that's a zone") }
+
+test "a local time reads back" {
+  minute = athens().parse("2026-04-09 01:30")
+  expect athens().show(minute) == "Thu 09 Apr 01:30" and "{athens().date(minute)}" == "2026-04-09"
+  expect minute == athens().parse("2026-04-08 22:30+00:00")
+}
+
+test "the days on which the clocks change have 23 and 25 hours" {
+  (date, hours) = each(("2026-03-29 12:00", 23), ("2026-10-25 12:00", 25))
+  (start, end) = athens().day(athens().date(athens().parse(date)))
+  expect end - start == hours * 60
+}
+
+test "a time that isn't exactly one minute is refused" {
+  expect athens().parse("2026-03-29 03:30") fails BadTime.skipped
+  expect athens().parse("2026-10-25 03:30") fails BadTime.repeated
+  expect athens().show(athens().parse("2026-10-25 03:30+02:00")) == "Sun 25 Oct 03:30+02:00"
+  expect athens().parse("1969-01-01 00:00") fails BadTime.too_early
+  expect athens().parse(
+    each("", "2026-04-09", "2026-02-30 10:00", "2026-04-09 10:00:30")
+  ) fails BadTime.malformed
+}

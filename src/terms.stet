@@ -1,0 +1,66 @@
+// The contract's terms, as they're supplied in JSON.
+import json { Json }
+import ./counting { Cause, HatchCount, Rules }
+import ./port_clock { PortClock }
+import ./timesheet { Minute }
+import ./voyage { Sharing }
+
+pub type Money = Decimal(2)
+
+// The limit keeps the longest possible stay's bill within a Decimal.
+pub type DailyRate = Money where 0 <= it <= 1_000_000_000
+
+// A length of time that's written in hours and minutes, as in "72:00".
+pub data Period { minutes: Minute }
+
+pub Period is Shown, FromText {
+  misfit = "must be hours and minutes, such as 72:00"
+
+  fn text(self) -> Text { "{@minutes / 60}:{(@minutes % 60).zero_pad(2)}" }
+
+  fn read(text: Str) -> Period? {
+    (before, some(after)) = text.cut(':') else return none
+    hours = try Minute.of(try before.parse_digits(10))
+    minutes = try after.parse_digits(10)
+    if after.size != 2 or minutes >= 60 { return none }
+    Period { minutes: try Minute.of(hours * 60 + minutes) }
+  }
+}
+
+pub data Port is Json {
+  name: Text,
+  country: Text,  // chooses the holiday calendar
+  time_zone: PortClock,
+  allowance: Period,
+  notice_period: Period,
+}
+
+// No term has a default, since a forgotten one would change the bill unnoticed.
+pub data Terms is Json {
+  vessel: Text,
+  hatches: HatchCount,
+  currency: Text,
+  demurrage_per_day: DailyRate,
+  work_ends_notice: Bool,  // "unless sooner commenced"
+  exceptions: List<Cause>,
+  exceptions_on_demurrage: List<Cause>,
+  sharing: Sharing,
+  ports: List<Port>,  // in the order that they're called at
+}
+  where not ports.is_empty(), "must list a port",
+    exceptions_on_demurrage.all(cause => cause == :notice or exceptions.has(cause)),
+    "has something in exceptions_on_demurrage that isn't in exceptions"
+
+pub fn read(source: [u8]) -> Terms { json.decode_strict<Terms>(source) }
+
+// The allowance never runs before the notice period is over, so the terms needn't list that.
+pub fn Terms.rules(self) -> Rules {
+  claim result.hatches == @hatches and result.exceptions_on_demurrage == @exceptions_on_demurrage
+  claim every cause: Cause {
+    result.exceptions.has(cause) == (cause == :notice or @exceptions.has(cause))
+  }
+
+  var exceptions = copy @exceptions
+  exceptions.push_unique(:notice)
+  Rules { hatches: @hatches, exceptions, exceptions_on_demurrage: @exceptions_on_demurrage }
+}

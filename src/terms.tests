@@ -1,0 +1,36 @@
+const sample: Str = embed "../sample/terms.json"
+
+fn refusal(was: Str, now: Str) -> Text {
+  _ = read(sample.replace(was, now)) catch e { return "{e}" }
+  "accepted"
+}
+
+test "the sample's terms are read" {
+  terms = read(sample)
+  expect terms.demurrage_per_day == 18_000 and terms.sharing == :carry_forward
+  expect terms.ports.map(port => "{port.time_zone} {port.allowance.minutes}")
+    == ["Europe/Athens 2880", "Europe/Rome 1440"]
+  expect terms.rules().exceptions == [:holiday, :sunday, :rain, :breakdown, :notice]
+}
+
+test "a period reads back" (period: Period) { expect Period.read("{period}") == period }
+
+test "a period needs hours and two digits of minutes" {
+  expect Period.read(each("", "6", "6:0", "6:60", "-6:00", "6.5:00", "99999999999:00")) is none
+}
+
+test "terms that are incomplete, misspelled or contradictory are refused" {
+  expect refusal(`"sharing": "carry_forward",`, "") == `"sharing": is needed`
+  expect refusal(`"exceptions":`, `"extras": [], "exceptions":`)
+    == `line 7: the name at column 3 isn't allowed here`
+  expect refusal(`"rain"`, `"drizzle"`)
+    == `"exceptions[2]": must be notice, holiday, sunday, rain, breakdown or strike`
+  expect refusal(`"hatches": 5`, `"hatches": 0`) == `"hatches": must be 1 to 100`
+  expect refusal("18000.00", "-1") == `"demurrage_per_day": must be 0 to 1000000000`
+  expect refusal("Europe/Rome", "Rome")
+    == `"ports[1].time_zone": must be a time zone, such as Europe/Athens`
+  expect refusal("48:00", "48") == `"ports[0].allowance": must be hours and minutes, such as 72:00`
+  expect refusal(`["breakdown"]`, `["strike"]`)
+    == `has something in exceptions_on_demurrage that isn't in exceptions`
+  expect refusal(`["breakdown"]`, `["notice"]`) == "accepted"
+}
