@@ -1,0 +1,162 @@
+// Reads the log of port events, and refuses one that leaves it unclear what happened.
+import csv
+import ./counting { Cause, Stoppage }
+import ./terms { Port, Terms }
+import ./timesheet { Minute }
+
+// Each of these happens once in a call.
+pub table Milestone | words: Str {
+  arrived           | "arrived"
+  tendered          | "notice tendered"
+  started           | "work started"
+  completed         | "cargo completed"
+  sailed            | "sailed"
+}
+
+table must_follow(milestone: Milestone) -> List<Milestone> {
+  :arrived              => []
+  :tendered or :started => [:arrived]
+  :completed            => [:tendered, :started]
+  :sailed               => [:completed]
+}
+
+pub type Happening = reached(Milestone) | began(Cause) | ended(Cause)
+
+pub data Event { at: Minute, happening: Happening, hatches: List<Int> }
+
+// What the log says of one call. The stoppages are its events, paired up.
+pub data Visit {
+  port: Port,
+  events: List<Event> = [],
+  times: Map<Milestone, Minute> = Map(),
+  stoppages: List<Stoppage> = [],
+}
+
+pub fn Visit.time_of(self, milestone: Milestone) -> Minute {
+  @times.get(milestone) else panic("a ship can't sail before reaching every milestone")
+}
+
+pub data BadLog { line: Int, reason: Text }
+
+data Refusal { reason: Text }
+
+data Row is csv.Csv { port: Text, time: Text, event: Text, hatches: Text }
+
+type Reading {
+  visits: List<Visit> = [],
+  current: Visit? = none,
+  unended: List<Event> = [],
+  latest: Minute = 0,
+}
+
+// Returns a Visit for each of the terms' ports.
+pub fn read(text: Str, terms: Terms) -> List<Visit> {
+  var rows = csv.named_reader(text, ','), reading = Reading {}
+  while rows.next() {
+    row = rows.decode<Row>(csv.RecordOptions { trim_cells: true })
+    reading.add(row, terms) catch Refusal(e) { fail BadLog { line: rows.line, reason: e.reason } }
+  }
+
+  if terms.ports.get(reading.visits.size) is some(port) {
+    fail BadLog { line: rows.line, reason: "the log ends before the ship sails from {port.name}" }
+  }
+
+  reading.visits
+}
+
+fn Reading.add(edit self, row: Row, terms: Terms) {
+  port = terms.ports.get(@visits.size) else fail Refusal { reason: "the terms have no more ports" }
+  if row.port != port.name { fail Refusal { reason: "expected an event at {port.name}" } }
+
+  event = parse_event(row, port, terms.hatches)
+  if event.at < @latest {
+    fail Refusal { reason: "this is earlier than the event before it" }
+  }
+
+  @latest = event.at
+
+  if @current is none and event.happening == :reached(:arrived) { @current = Visit { port } }
+  var visit = @current.take() else fail Refusal { reason: "the ship hasn't arrived yet" }
+  match event.happening {
+    :reached(milestone) => visit.reach(milestone, event.at)
+    :began(_) => @unended.push(event)
+    :ended(cause) => visit.stoppages.push(end_stoppage(edit @unended, cause, event))
+  }
+
+  visit.events.push(event)
+  if event.happening != :reached(:sailed) {
+    @current = visit
+  } else if @unended.first() is some(Event { happening: :began(cause), at, hatches }) {
+    fail Refusal { reason: "the {label(cause, hatches)} of {port.time_zone.show(at)} hasn't ended" }
+  } else {
+    @visits.push(visit)
+  }
+}
+
+fn Visit.reach(edit self, milestone: Milestone, at: Minute) {
+  if @times.has(milestone) {
+    fail Refusal { reason: "this call already has '{milestone.words}'" }
+  }
+
+  for earlier in must_follow(milestone) {
+    if not @times.has(earlier) {
+      fail Refusal { reason: "'{earlier.words}' has to come first" }
+    }
+  }
+
+  @times[milestone] = at
+}
+
+// If two alike are going on, it doesn't matter which one ends, since the other still holds.
+fn end_stoppage(edit unended: List<Event>, cause: Cause, end: Event) -> Stoppage {
+  name = label(cause, end.hatches)
+  at = unended.find_last_where(
+    start => start.happening == :began(cause) and start.hatches == end.hatches
+  ) else fail Refusal { reason: "no {name} has begun" }
+  Stoppage { cause, from: unended.remove(at).at, to: end.at, hatches: end.hatches, label: name }
+}
+
+fn label(cause: Cause, hatches: [Int]) -> Text {
+  if hatches.is_empty() { return cause.name }
+  numbers = hatches.map(hatch => "{hatch}").join(" ")
+  "{cause.name} at {if hatches.size == 1 { "hatch" } else { "hatches" }} {numbers}"
+}
+
+fn parse_event(row: Row, port: Port, hatch_count: Int) -> Event {
+  at = port.time_zone.parse(row.time) catch e { fail Refusal { reason: e.message } }
+  happening = parse_happening(row.event)
+    else fail Refusal { reason: "'{row.event}' isn't an event" }
+
+  var hatches = List<Int>()
+  for word in row.hatches.words() {
+    if word.parse_digits(10) is some(hatch) and 1 <= hatch <= hatch_count {
+      hatches.push_unique(hatch)
+    } else {
+      fail Refusal {
+        reason: "hatches must be numbers from 1 to {hatch_count}, with spaces between",
+      }
+    }
+  }
+
+  if happening is :reached(_) and not hatches.is_empty() {
+    fail Refusal { reason: "only a stoppage can name hatches" }
+  }
+
+  Event { at, happening, hatches: hatches.sorted() }
+}
+
+// Notice periods and Sundays are worked out, and not logged. A local holiday may be logged.
+const logged_causes: List<Cause> = [:rain, :breakdown, :strike, :holiday]
+
+fn parse_happening(words: Str) -> Happening? {
+  for milestone in Milestone.all {
+    if words == milestone.words { return :reached(milestone) }
+  }
+
+  for cause in logged_causes {
+    if words == "{cause.name} began" { return :began(cause) }
+    if words == "{cause.name} ended" { return :ended(cause) }
+  }
+
+  none
+}

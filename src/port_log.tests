@@ -1,0 +1,53 @@
+const sample: Str = embed "../sample/events.csv"
+const sample_terms: Str = embed "../sample/terms.json"
+
+fn read_edited(was: Str, now: Str) -> List<Visit> {
+  read(sample.replace(was, now), terms.read(sample_terms))
+}
+
+fn refusal(was: Str, now: Str) -> Text {
+  _ = read_edited(was, now) catch BadLog(e) { return "{e.line}: {e.reason}" }
+  "accepted"
+}
+
+test "each end is paired with its own beginning, however its hatches are written" {
+  [volos, ravenna] = read_edited("ended,2 3", "ended, 3 2 3") else panic("there are two ports")
+  expect volos.stoppages.map(it => "{it.label} {it.to - it.from}")
+    == ["rain 120", "breakdown at hatches 2 3 600", "rain 480"]
+  expect ravenna.stoppages.map(it => "{it.label} {it.to - it.from}")
+    == ["rain 240", "breakdown at hatch 4 420"]
+
+  // Italy is an hour behind Greece.
+  expect ravenna.time_of(:arrived) - volos.time_of(:sailed) == 87 * 60
+}
+
+test "an event that can't be understood is refused" {
+  expect refusal("08 13:00", "08 1pm") == "4: a time must look like 2026-04-09 14:30"
+  expect refusal("rain began", "sunday began") == "6: 'sunday began' isn't an event"
+  expect refusal("began,4", each("began,6", "began,0", "began,four"))
+    == "17: hatches must be numbers from 1 to 5, with spaces between"
+  expect refusal("sailed,", "sailed,1") == "12: only a stoppage can name hatches"
+}
+
+test "events out of order are refused" {
+  expect refusal("08 13:00", "08 07:59") == "4: this is earlier than the event before it"
+  expect refusal("15 05:00", "11 13:59") == "13: this is earlier than the event before it"
+  expect refusal("arrived", "rain began") == "2: the ship hasn't arrived yet"
+  expect refusal("work started", "arrived") == "4: this call already has 'arrived'"
+  expect refusal("work started", "cargo completed") == "4: 'work started' has to come first"
+  expect refusal("cargo completed", "sailed") == "11: 'cargo completed' has to come first"
+}
+
+test "a stoppage without both of its ends is refused" {
+  expect refusal("ended,2 3", "ended,2") == "8: no breakdown at hatch 2 has begun"
+  expect refusal("12:00,rain ended", "12:00,strike began")
+    == "12: the rain of Thu 09 Apr 10:00 hasn't ended"
+}
+
+test "the log has to have the terms' ports, in their order" {
+  expect refusal("Ravenna", "Trieste") == "13: expected an event at Ravenna"
+  expect refusal("12:30,sailed,\n", "12:30,sailed,\nVolos,2026-05-01 00:00,arrived,\n")
+    == "22: the terms have no more ports"
+  expect refusal("Ravenna,2026-04-18 12:30,sailed,\n", "")
+    == "20: the log ends before the ship sails from Ravenna"
+}
