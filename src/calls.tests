@@ -1,0 +1,42 @@
+import ./port_log
+import ./terms
+
+const sample_terms: Str = embed "../sample/terms.json"
+
+// Lists the stoppages of a call at Volos, which lasts from Thursday 9 April 2026 to Easter Sunday.
+fn stoppages(events: [Str], work_ends_notice: Bool) -> List<Text> {
+  sample = terms.read(sample_terms)
+  contract = Terms { ..sample, work_ends_notice, ports: [sample.ports[0]] }
+  rows = (["09 06:00,arrived"] + events + ["12 10:00,cargo completed", "13 10:00,sailed"]).map(
+    event => "Volos,2026-04-{event},\n"
+  )
+  visits = port_log.read("port,time,event,hatches\n{rows.join("")}", contract)
+
+  clock = contract.ports[0].time_zone
+  leg(visits[0], contract).call.stoppages
+    .filter(it => it.from < it.to)
+    .map(it => "{it.label}: {clock.show(it.from)} to {clock.show(it.to)}")
+}
+
+test "notice runs its full time on a holiday, and days off run from midnight to midnight" {
+  expect stoppages(["09 21:00,notice tendered", "11 08:00,work started"], each(true, false)) == [
+    "awaiting notice: Thu 09 Apr 06:00 to Thu 09 Apr 21:00",
+    "notice period: Thu 09 Apr 21:00 to Fri 10 Apr 03:00",
+    "Good Friday: Fri 10 Apr 00:00 to Sat 11 Apr 00:00",
+    "Easter: Sun 12 Apr 00:00 to Mon 13 Apr 00:00",
+    "Sunday: Sun 12 Apr 00:00 to Mon 13 Apr 00:00",
+  ]
+}
+
+test "work ends the notice period only if the terms say so" {
+  events = ["09 06:00,notice tendered", "09 08:00,work started"]
+  expect stoppages(events, true)[0] == "notice period: Thu 09 Apr 06:00 to Thu 09 Apr 08:00"
+  expect stoppages(events, false)[0] == "notice period: Thu 09 Apr 06:00 to Thu 09 Apr 12:00"
+}
+
+test "work that starts before notice is tendered ends the wait for it" {
+  expect stoppages(["09 07:00,work started", "09 09:00,notice tendered"], true)[..2] == [
+    "awaiting notice: Thu 09 Apr 06:00 to Thu 09 Apr 07:00",
+    "Good Friday: Fri 10 Apr 00:00 to Sat 11 Apr 00:00",
+  ]
+}
