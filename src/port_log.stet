@@ -38,6 +38,10 @@ pub fn Visit.time_of(self, milestone: Milestone) -> Minute {
 
 pub data BadLog { line: Int, reason: Text }
 
+pub BadLog is Shown {
+  fn text(self) -> Text { "line {@line}: {@reason}" }
+}
+
 data Refusal { reason: Text }
 
 data Row is csv.Csv { port: Text, time: Text, event: Text, hatches: Text }

@@ -1,0 +1,34 @@
+MV Kalliopi: 5 hatches, demurrage USD 18,000.00 a day
+Time that a port leaves unused passes to the next.
+
+NEW COUNTER
+
+Volos, arrived 2026-04-08, allowed 48:00 (Europe/Athens time)
+From              To                Allowance      Left  Demurrage  Remarks
+Wed 08 Apr 06:00  Wed 08 Apr 08:00          -  48:00:00          -  awaiting notice
+Wed 08 Apr 08:00  Wed 08 Apr 13:00          -  48:00:00          -  notice period
+Wed 08 Apr 13:00  Thu 09 Apr 07:00   18:00:00  30:00:00          -  time counts
+Thu 09 Apr 07:00  Thu 09 Apr 10:00    1:48:00  28:12:00          -  breakdown at hatches 2 3: 3/5 counts
+Thu 09 Apr 10:00  Thu 09 Apr 12:00          -  28:12:00          -  rain + breakdown at hatches 2 3
+Thu 09 Apr 12:00  Thu 09 Apr 17:00    3:00:00  25:12:00          -  breakdown at hatches 2 3: 3/5 counts
+Thu 09 Apr 17:00  Fri 10 Apr 00:00    7:00:00  18:12:00          -  time counts
+Fri 10 Apr 00:00  Fri 10 Apr 09:00          -  18:12:00          -  Good Friday
+Fri 10 Apr 09:00  Fri 10 Apr 17:00          -  18:12:00          -  Good Friday + rain
+Fri 10 Apr 17:00  Sat 11 Apr 00:00          -  18:12:00          -  Good Friday
+Sat 11 Apr 00:00  Sat 11 Apr 11:00   11:00:00   7:12:00          -  time counts
+Sat 11 Apr 11:00  Sat 11 Apr 15:00          -   7:12:00          -  cargo completed
+Total                                40:48:00                    -  USD 0.00
+
+Ravenna, arrived 2026-04-15, allowed 24:00 (Europe/Rome time)
+From              To                Allowance      Left  Demurrage  Remarks
+Wed 15 Apr 05:00  Wed 15 Apr 11:00          -  31:12:00          -  notice period
+Wed 15 Apr 11:00  Thu 16 Apr 18:12   31:12:00         -          -  time counts
+Thu 16 Apr 18:12  Fri 17 Apr 09:00          -         -   14:48:00  time counts
+Fri 17 Apr 09:00  Fri 17 Apr 11:00          -         -    2:00:00  rain (not excepted)
+Fri 17 Apr 11:00  Fri 17 Apr 13:00          -         -    1:36:00  rain (not excepted) + breakdown at hatch 4: 4/5 counts
+Fri 17 Apr 13:00  Fri 17 Apr 18:00          -         -    4:00:00  breakdown at hatch 4: 4/5 counts
+Fri 17 Apr 18:00  Sat 18 Apr 10:00          -         -   16:00:00  time counts
+Sat 18 Apr 10:00  Sat 18 Apr 12:30          -         -          -  cargo completed
+Total                                31:12:00             38:24:00  USD 28,800.00
+
+Demurrage due: USD 28,800.00
