@@ -5,3 +5,5 @@ limits src/main.stet
   may read args
 
 foreign src/holidays sandboxed
+
+foreign src/old_counter sandboxed

@@ -1,5 +1,13 @@
-"""The office's port time counter, with its calendar of holidays."""
-from datetime import date, timedelta
+"""The office's port time counter, with its calendar of holidays.
+
+The counter is right so long as stoppages come one at a time. Where they overlap it has two faults,
+which are left as they are, since the command exists to price them:
+
+- It remembers only one stoppage. A second replaces the first, and the end of either restarts the clock.
+- It deducts a day off and a stoppage separately, so rain on a holiday winds the clock back.
+"""
+from dataclasses import dataclass
+from datetime import date, datetime, time, timedelta, tzinfo
 
 FIRST_YEAR, LAST_YEAR = 2000, 2099
 SUNDAY = 6
@@ -83,3 +91,125 @@ def holiday_on(country, day):
 
 def is_sunday(day):
     return day.weekday() == SUNDAY
+
+
+@dataclass
+class Port:
+    country: str
+    zone: tzinfo
+    allowance: int  # minutes
+    notice_period: int  # minutes
+
+
+@dataclass
+class Row:
+    """Times are minutes since 1970, and amounts are minutes of one hatch."""
+
+    start: int
+    end: int
+    allowance: int  # taken in each minute
+    demurrage: int  # charged in each minute
+    left: int  # at the start
+    remark: str
+
+
+class Counter:
+    """Counts down a voyage's allowance. Give it each event as it happens."""
+
+    def __init__(self, ports, hatches, exceptions, exceptions_on_demurrage, sharing, work_ends_notice):
+        self.ports = ports
+        self.hatches = hatches
+        self.exceptions = {"notice", *exceptions}
+        self.exceptions_on_demurrage = set(exceptions_on_demurrage)
+        self.sharing = sharing
+        self.work_ends_notice = work_ends_notice
+
+        self.statements = []  # a list of rows for each port so far
+        self.left = sum(port.allowance for port in ports) * hatches if sharing == "reversible" else 0
+        self.port = None  # None while at sea
+
+    def receive(self, minute, event, cause=None, hatches=()):
+        if event == "arrived":
+            self._arrive(minute)
+            return
+        if self.port is None:
+            raise ValueError(f"{event} while the ship is at sea")
+        if minute < self.now:
+            raise ValueError(f"{event} is out of order")
+
+        while self.now < minute:
+            self._count_toward(minute)
+
+        if event == "tendered":
+            if self.notice_ends is None:
+                self.notice_ends = minute + self.port.notice_period
+        elif event == "started":
+            if self.work_ends_notice:
+                self.notice_ends = minute
+        elif event == "began":
+            self.stoppage = (cause, len(hatches) or self.hatches)
+        elif event == "ended":
+            self.stoppage = None
+        elif event == "completed":
+            self.is_completed = True
+        elif event == "sailed":
+            self.port = None
+        else:
+            raise ValueError(f"unknown event {event}")
+
+    def _arrive(self, minute):
+        self.port = self.ports[len(self.statements)]
+        self.statements.append([])
+        self.now = minute
+        self.notice_ends = None
+        self.stoppage = None
+        self.is_completed = False
+        if self.sharing == "separate":
+            self.left = 0
+        if self.sharing != "reversible":
+            self.left += self.port.allowance * self.hatches
+
+    def _count_toward(self, minute):
+        """Counts as far as the minute, or to midnight or the end of the notice or the allowance."""
+        today = datetime.fromtimestamp(self.now * 60, self.port.zone).date()
+        midnight = datetime.combine(today + timedelta(days=1), time(), self.port.zone)
+        end = min(minute, int(midnight.timestamp()) // 60)
+        if self.notice_ends is not None and self.now < self.notice_ends:
+            end = min(end, self.notice_ends)
+
+        counting, remark = self._hatches_counting(today)
+        allowance = min(counting, self.left) if self.left > 0 else 0
+        if allowance > 0:
+            end = min(end, self.now + self.left // allowance)
+
+        self._record(Row(self.now, end, allowance, counting - allowance, self.left, remark))
+        self.left -= allowance * (end - self.now)
+        self.now = end
+
+    def _hatches_counting(self, today):
+        exceptions = self.exceptions if self.left > 0 else self.exceptions_on_demurrage
+        if self.is_completed:
+            return 0, "cargo completed"
+        if "notice" in exceptions and (self.notice_ends is None or self.now < self.notice_ends):
+            return 0, "notice"
+
+        deductions = []
+        holiday = holiday_on(self.port.country, today)
+        if holiday and "holiday" in exceptions:
+            deductions.append((holiday, self.hatches))
+        elif is_sunday(today) and "sunday" in exceptions:
+            deductions.append(("Sunday", self.hatches))
+        if self.stoppage and self.stoppage[0] in exceptions:
+            deductions.append(self.stoppage)
+
+        counting = self.hatches - sum(idle for _, idle in deductions)
+        remarks = [name if idle == self.hatches else f"{idle}/{self.hatches} {name}" for name, idle in deductions]
+        return counting, ", ".join(f"less {remark}" for remark in remarks) or "time counts"
+
+    def _record(self, row):
+        rows = self.statements[-1]
+        last = rows[-1] if rows else None
+        if last and (last.allowance, last.demurrage, last.remark) == (row.allowance, row.demurrage, row.remark):
+            last.end = row.end
+        else:
+            rows.append(row)

@@ -1,16 +1,17 @@
 // waiting-clock TERMS EVENTS
 //
-// Prints a statement of a ship's time in port.
+// Prints the old and the new counters' statements of a ship's time in port.
 import cli
 import io
 import system
 import ./calls
 import ./port_log
 import ./report
+import ./shadow
 import ./terms
 import ./voyage
 
-// Counts a ship's time in port, and prints a statement.
+// Counts a ship's time in port, and prints a statement from the old counter and from the new.
 data Options {
   terms: cli.File,   // the contract's terms, in JSON
   events: cli.File,  // the log of port events, in CSV
@@ -22,6 +23,7 @@ table Trouble | exit_code: u8 {
   refused     | 1
   unreadable  | 2
   output_lost | 3
+  old_counter | 4
 }
 
 data Failure { trouble: Trouble, message: Text }
@@ -46,7 +48,13 @@ fn run(options: Options) {
   })
 
   new_sheets = voyage.count(legs, contract.rules(), contract.sharing)
-  text = report.heading(contract) + report.statement("NEW COUNTER", contract, visits, new_sheets)
+  old_sheets = shadow.count(visits, contract) catch e {
+    fail Failure { trouble: :old_counter, message: "the old counter failed: {e}" }
+  }
+
+  text = report.heading(contract)
+    + report.statement("OLD COUNTER", contract, visits, old_sheets)
+    + report.statement("NEW COUNTER", contract, visits, new_sheets)
   io.write_stdout(text) catch e {
     fail Failure { trouble: :output_lost, message: "the output is incomplete: {e}" }
   }

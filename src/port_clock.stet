@@ -14,6 +14,11 @@ pub PortClock is Shown, FromText {
   fn read(name: Str) -> PortClock? { PortClock { name, time_zone: try tzdata.load(name) } }
 }
 
+// Returns the zone as a TZif file, so that Python changes its clocks at the same moments.
+pub fn PortClock.tzif(self) -> List<u8> {
+  tzdata.tzif(@name) else panic("the zone was loaded by this name")
+}
+
 pub table BadTime | message: Str {
   malformed       | "a time must look like 2026-04-09 14:30"
   too_early       | "that time is too long ago"

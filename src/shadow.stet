@@ -1,0 +1,50 @@
+// Runs the old counter on a voyage. Nothing is proved of Python, so its statements are checked
+// here.
+import ./old_counter { Counter, OldPort }
+import ./port_log { Visit }
+import ./terms { Terms }
+import ./timesheet { Line, Minute, Timesheet }
+
+pub data BrokenStatement { port: Text }
+
+pub BrokenStatement is Shown {
+  fn text(self) -> Text {
+    "its statement for {@port} doesn't have each minute exactly once"
+  }
+}
+
+// Returns the old counter's statement for each visit.
+pub fn count(visits: [Visit], terms: Terms) -> List<Timesheet> {
+  ports = terms.ports.map(port => OldPort {
+    country: port.country,
+    tzif: port.time_zone.tzif(),
+    allowance: port.allowance.minutes,
+    notice_period: port.notice_period.minutes,
+  })
+
+  var counter = Counter.open(ports, terms.rules(), terms.sharing, terms.work_ends_notice)
+  var sheets = List<Timesheet>()
+  for visit in visits {
+    for event in visit.events { counter.receive(event) }
+    sheet = checked(counter.lines(), visit.time_of(:arrived), visit.time_of(:sailed))
+      else fail BrokenStatement { port: visit.port.name }
+    sheets.push(sheet)
+  }
+
+  sheets
+}
+
+// Returns none unless the lines run from `from` to `to` with no gap and no overlap.
+fn checked(lines: [Line], from: Minute, to: Minute) -> Timesheet? {
+  claim if result is some(sheet) {
+    sheet.from == from and sheet.to == to and sheet.lines == lines
+  }
+
+  var sheet = Timesheet.new(from)
+  for line in lines {
+    if line.from != sheet.to { return none }
+    sheet.add(line)
+  }
+
+  if sheet.to == to { sheet } else { none }
+}
