@@ -60,3 +60,22 @@ Sat 18 Apr 10:00  Sat 18 Apr 12:30          -         -          -  cargo comple
 Total                                31:12:00             38:24:00  USD 28,800.00
 
 Demurrage due: USD 28,800.00
+
+DISAGREEMENTS (new less old)
+
+Cost is what the interval changes on the bill. Worth is the allowance's difference at the
+demurrage rate, which only reaches the bill later, if the allowance runs out.
+
+Volos, arrived 2026-04-08, allowed 48:00 (Europe/Athens time)
+From              To                Allowance      Worth  Demurrage  Cost  Old counter | new counter
+Thu 09 Apr 12:00  Thu 09 Apr 17:00   -2:00:00  -1,500.00          -  0.00  time counts | breakdown at hatches 2 3: 3/5 counts
+Fri 10 Apr 09:00  Fri 10 Apr 17:00    8:00:00   6,000.00          -  0.00  less Good Friday, less rain | Good Friday + rain
+
+Ravenna, arrived 2026-04-15, allowed 24:00 (Europe/Rome time)
+From              To                Allowance      Worth  Demurrage      Cost  Old counter | new counter
+Thu 16 Apr 18:12  Fri 17 Apr 00:12   -6:00:00  -4,500.00    6:00:00  4,500.00  time counts | on demurrage, time counts
+Fri 17 Apr 13:00  Fri 17 Apr 18:00          -       0.00   -1:00:00   -750.00  on demurrage, time counts | on demurrage, breakdown at hatch 4: 4/5 counts
+
+Old counter's bill     USD 25,050.00
+Cost of disagreements   USD 3,750.00
+New counter's bill     USD 28,800.00

@@ -1,6 +1,7 @@
 // waiting-clock TERMS EVENTS
 //
-// Prints the old and the new counters' statements of a ship's time in port.
+// Prints the old and the new counters' statements of a ship's time in port, and the cost of each
+// interval on which they disagree.
 import cli
 import io
 import system
@@ -11,7 +12,7 @@ import ./shadow
 import ./terms
 import ./voyage
 
-// Counts a ship's time in port, and prints a statement from the old counter and from the new.
+// Counts a ship's time in port with the old counter and the new, and prices their disagreements.
 data Options {
   terms: cli.File,   // the contract's terms, in JSON
   events: cli.File,  // the log of port events, in CSV
@@ -55,6 +56,7 @@ fn run(options: Options) {
   text = report.heading(contract)
     + report.statement("OLD COUNTER", contract, visits, old_sheets)
     + report.statement("NEW COUNTER", contract, visits, new_sheets)
+    + report.disagreements(contract, visits, old_sheets, new_sheets)
   io.write_stdout(text) catch e {
     fail Failure { trouble: :output_lost, message: "the output is incomplete: {e}" }
   }

@@ -1,10 +1,12 @@
 // Lays out the statements as plain text.
 import printf
 import unicode
+import ./comparison { Disagreement, compare }
+import ./port_clock { PortClock }
 import ./port_log { Visit }
 import ./pricing { bill, price }
 import ./terms { Money, Terms }
-import ./timesheet { Timesheet }
+import ./timesheet { Line, Timesheet }
 
 pub fn heading(terms: Terms) -> Text {
   rate = money(terms.demurrage_per_day, terms)
@@ -44,6 +46,71 @@ pub fn statement(title: Str, terms: Terms, visits: [Visit], sheets: [Timesheet])
   }
 
   text + "\nDemurrage due: {money(bill(sheets, terms), terms)}\n"
+}
+
+// Returns each interval on which the counters disagree with its cost, and then the two bills.
+pub fn disagreements(
+  terms: Terms,
+  visits: [Visit],
+  by_old: [Timesheet],
+  by_new: [Timesheet],
+) -> Text {
+  var text = "\nDISAGREEMENTS (new less old)\n\n"
+  text.add(
+    "Cost is what the interval changes on the bill. Worth is the allowance's difference at the\n"
+  )
+  text.add("demurrage rate, which only reaches the bill later, if the allowance runs out.\n")
+
+  var listed: Money = 0
+  for at, visit in visits {
+    text.add("\n{port_heading(visit)}\n")
+    found = compare(by_old[at], by_new[at])
+    listed += found.sum(it => price(it.demurrage(), terms))
+    text.add(
+      if found.is_empty() {
+        "The counters agree.\n"
+      } else {
+        priced(found, visit.port.time_zone, terms)
+      }
+    )
+  }
+
+  old_bill = bill(by_old, terms)
+  new_bill = bill(by_new, terms)
+  var rows: List<List<Text>> = [
+    ["Old counter's bill", money(old_bill, terms)],
+    ["Cost of disagreements", money(listed, terms)],
+  ]
+
+  // The time adds up exactly, but each cost and each port's bill is rounded by itself.
+  rounding = new_bill - old_bill - listed
+  if rounding != 0 { rows.push(["Rounding", money(rounding, terms)]) }
+  rows.push(["New counter's bill", money(new_bill, terms)])
+  "{text}\n{unicode.format_table(rows, [:left, :right])}"
+}
+
+fn priced(found: [Disagreement], clock: PortClock, terms: Terms) -> Text {
+  var rows: List<List<Text>> = [
+    ["From", "To", "Allowance", "Worth", "Demurrage", "Cost", "Old counter | new counter"],
+  ]
+  for it in found {
+    rows.push([
+      clock.show(it.from),
+      clock.show(it.to),
+      span(it.allowance(), terms),
+      price(it.allowance(), terms).text().with_commas(),
+      span(it.demurrage(), terms),
+      price(it.demurrage(), terms).text().with_commas(),
+      "{account(it.by_old)} | {account(it.by_new)}",
+    ])
+  }
+
+  unicode.format_table(rows, [:left, :left, :right, :right, :right, :right])
+}
+
+// Two lines may have the same remark, and disagree only about whether any allowance is left.
+fn account(line: Line) -> Text {
+  if line.left == 0 { "on demurrage, {line.remark}" } else { line.remark }
 }
 
 fn port_heading(visit: Visit) -> Text {
