@@ -47,6 +47,11 @@ pub type Timesheet {
     @lines[0].from == @from and @lines[@lines.size - 1].to == @to
   }
   claim every at in 1..@lines.size { @lines[at - 1].to == @lines[at].from }
+  claim every later in 0..@lines.size {
+    @from <= @lines[later].from
+      and @lines[later].to <= @to
+      and every earlier in 0..later { @lines[earlier].to <= @lines[later].from }
+  }
   claim @allowance_used == @lines.sum(line => line.allowance * (line.to - line.from))
   claim @demurrage == @lines.sum(line => line.demurrage * (line.to - line.from))
 
