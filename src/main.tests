@@ -1,4 +1,5 @@
 // These tests run the real main, with the real Python, on a simulated machine.
+import json
 import server/scenarios { CommandResult, run_command, start_command, write_file }
 
 const sample_terms: Str = embed "../sample/terms.json"
@@ -43,5 +44,250 @@ test "a reader that goes away is reported" with scenarios {
     process = start_command("terms events")
     process.close_output()
     expect process.wait_for_exit(1m) == 3
+  })
+}
+
+// Runs the command with the sample's terms, edited, on a log of Volos alone.
+fn report_at_volos(edits: [(Str, Str)], events: [Str]) -> Text {
+  var edited =
+    sample_terms.lines().filter(line => not line.contains("Ravenna")).join("\n").replace("},", "}")
+  for (was, now) in edits { edited = edited.replace(was, now) }
+  write_file("terms", edited)
+  write_file(
+    "events",
+    "port,time,event,hatches\n" + events.map(event => "Volos,{event}\n").join(""),
+  )
+  outcome = run_command("terms events")
+  expect outcome.exit_code == 0
+  outcome.stdout
+}
+
+// Returns the last word of the report's line that begins this way.
+fn amount(printed: Str, label: Str) -> Text? {
+  line = try printed.lines().first_where(it => it.starts_with(label))
+  try line.cut_last(' ').1
+}
+
+test "both counters charge for all 25 hours of the day that the clocks go back" with scenarios {
+  with_sample(() => {
+    printed = report_at_volos(
+      [("48:00", "0:00")],
+      [
+        "2026-10-25 00:00,arrived,",
+        "2026-10-25 03:30+03:00,notice tendered,",
+        "2026-10-25 03:30+02:00,work started,",
+        "2026-10-26 00:00,cargo completed,",
+        "2026-10-26 00:00,sailed,",
+      ],
+    )
+    expect amount(printed, "New counter's bill") == "18,750.00"
+    expect printed.contains("The counters agree.")
+  })
+}
+
+test "a cent that rounding leaves over is shown" with scenarios {
+  with_sample(() => {
+    // A hatch-minute costs 0.4 of a cent. The old counter charges for 9 of them, and the new for 8.
+    printed = report_at_volos(
+      [("48:00", "0:00"), ("18000.00", "28.80")],
+      [
+        "2026-06-02 00:00,arrived,",
+        "2026-06-02 00:00,notice tendered,",
+        "2026-06-02 00:00,work started,",
+        "2026-06-02 00:00,breakdown began,1",
+        "2026-06-02 00:00,breakdown began,1",
+        "2026-06-02 00:01,breakdown ended,1",
+        "2026-06-02 00:02,breakdown ended,1",
+        "2026-06-02 00:02,cargo completed,",
+        "2026-06-02 00:02,sailed,",
+      ],
+    )
+    expect ["Old counter's", "Cost of", "Rounding", "New counter's"].filter_map(
+      it => amount(printed, it)
+    ) == ["0.04", "0.00", "-0.01", "0.03"]
+  })
+}
+
+test "damaged input is counted or refused, and doesn't crash" (
+  in_terms: Bool,
+  position: u16,
+  new_byte: u8?,
+) with scenarios {
+  var input = copy (if in_terms { sample_terms } else { sample_events }).bytes
+  index = Int(position) % input.size
+  if new_byte is some(byte) { input[index] = byte } else { input.truncate(index) }
+  with_sample(() => {
+    write_file(if in_terms { "terms" } else { "events" }, input)
+    outcome = run_command("terms events")
+    if input.utf8() is none {
+      expect outcome.exit_code == 2
+    } else if outcome.stdout.is_empty() {
+      expect outcome.exit_code == 1
+    } else {
+      expect outcome.exit_code == 0
+    }
+  })
+}
+
+// The generated voyages call at Volos twice, in a ship with two hatches. Times are in hours from
+// the start of Thursday 9 April 2026, and the second call is 14 days after the first.
+type Hour = Int where 0 <= it <= 100
+type Hours = Int where 0 <= it <= 30
+
+table Place | hatches: Str {
+  ship      | ""
+  fore      | "1"
+  aft       | "2"
+}
+
+type Logged = rain | breakdown | strike
+data Stop { cause: Logged, place: Place, from: Hour, length: Hours }
+
+// Work is completed in hour 130, by when every stoppage has ended.
+data Stay { allowed: Hour, notice: Hours, tendered: Hours, started: Hours, stops: List<Stop> }
+
+// When an exception applies.
+type Scope = not_at_all | in_allowance | throughout
+
+data Contract {
+  holiday: Scope,
+  sunday: Scope,
+  rain: Scope,
+  breakdown: Scope,
+  strike: Scope,
+  notice_on_demurrage: Bool,
+  work_ends_notice: Bool,
+  sharing: voyage.Sharing,
+}
+
+fn Contract.exceptions(self, on_demurrage: Bool) -> List<Text> {
+  notice: Scope = if @notice_on_demurrage { :throughout } else { :in_allowance }
+  scopes = [
+    ("notice", notice),
+    ("holiday", @holiday),
+    ("sunday", @sunday),
+    ("rain", @rain),
+    ("breakdown", @breakdown),
+    ("strike", @strike),
+  ]
+  var names = List<Text>()
+  for (name, scope) in scopes {
+    if scope == :throughout or (scope == :in_allowance and not on_demurrage) { names.push(name) }
+  }
+
+  names
+}
+
+fn terms_json(contract: Contract, stays: [Stay]) -> Text {
+  ports = stays.map(stay => """
+    \{"name": "Volos", "country": "GR", "time_zone": "Europe/Athens",
+    "allowance": "{stay.allowed}:00", "notice_period": "{stay.notice}:00"}
+    """)
+  """
+    \{"vessel": "Test", "hatches": 2, "currency": "USD", "demurrage_per_day": 96,
+    "work_ends_notice": {contract.work_ends_notice}, "sharing": "{contract.sharing.name}",
+    "exceptions": {json.encode(contract.exceptions(false))},
+    "exceptions_on_demurrage": {json.encode(contract.exceptions(true))},
+    "ports": [{ports.join(",")}]}
+    """
+}
+
+fn events_csv(stays: [Stay]) -> Text {
+  var text = "port,time,event,hatches\n"
+  for at, stay in stays {
+    var events: List<(Int, Text)> = [
+      (0, "arrived,"),
+      (stay.tendered, "notice tendered,"),
+      (stay.started, "work started,"),
+    ]
+    for stop in stay.stops {
+      events.push((stop.from, "{stop.cause.name} began,{stop.place.hatches}"))
+      events.push((stop.from + stop.length, "{stop.cause.name} ended,{stop.place.hatches}"))
+    }
+
+    events.extend([(130, "cargo completed,"), (133, "sailed,")])
+    for (hour, words) in events.sorted_by(event => event.0) {
+      text.add(
+        "Volos,2026-04-{(9 + 14 * at + hour / 24).zero_pad(2)} {(hour % 24).zero_pad(2)}:00,{words}\n"
+      )
+    }
+  }
+
+  text
+}
+
+// Goes half an hour and a hatch at a time, each of which costs a dollar.
+fn model_bill(contract: Contract, stays: [Stay]) -> Int {
+  var dollars = 0
+  var left = if contract.sharing == :reversible { stays.sum(it => it.allowed * 4) } else { 0 }
+  for at, stay in stays {
+    if contract.sharing == :separate { left = 0 }
+    if contract.sharing != :reversible { left += stay.allowed * 4 }
+    for half_hour in 0..260 {
+      hour = half_hour / 2
+      day = 9 + 14 * at + hour / 24
+      excepted = contract.exceptions(left == 0)
+      is_waiting = hour < stay.tendered + stay.notice
+        and not (contract.work_ends_notice and hour >= stay.started)
+      if (is_waiting and excepted.has("notice"))
+          or (day is 10 | 12 | 13 and excepted.has("holiday"))
+          or (day is 12 | 26 and excepted.has("sunday")) {
+        continue
+      }
+
+      for hatch in [Place.fore, Place.aft] {
+        is_idle = stay.stops.any(
+          stop => stop.from <= hour < stop.from + stop.length
+            and (stop.place == :ship or stop.place == hatch)
+            and excepted.has(stop.cause.name)
+        )
+        if is_idle { continue }
+        if left > 0 { left -= 1 } else { dollars += 1 }
+      }
+    }
+  }
+
+  dollars
+}
+
+fn report_on(contract: Contract, stays: [Stay]) -> Text {
+  write_file("terms", terms_json(contract, stays))
+  write_file("events", events_csv(stays))
+  outcome = run_command("terms events")
+  expect outcome.exit_code == 0
+  outcome.stdout
+}
+
+test "the new bill matches a simple model, and the costs explain the old one" (
+  contract: Contract,
+  stays: [Stay; 2],
+) with scenarios {
+  with_sample(() => {
+    printed = report_on(contract, stays)
+    expect amount(printed, "New counter's bill") == "{model_bill(contract, stays).with_commas()}.00"
+    expect amount(printed, "Rounding") is none
+  })
+}
+
+// Drops each stoppage that touches an earlier one or a day off.
+fn without_overlaps(stay: Stay) -> Stay {
+  var stops = List<Stop>()
+  for stop in stay.stops {
+    end = stop.from + stop.length
+    is_on_workdays = end <= 24 or (48 <= stop.from and end <= 72)
+    if is_on_workdays and stops.all(it => end < it.from or it.from + it.length < stop.from) {
+      stops.push(stop)
+    }
+  }
+
+  Stay { ..stay, stops }
+}
+
+test "the counters agree when no stoppages overlap" (contract: Contract, stays: [Stay; 2])
+    with scenarios {
+  with_sample(() => {
+    expect report_on(contract, stays.map(stay => without_overlaps(stay)))
+        .count("The counters agree.")
+      == 2
   })
 }

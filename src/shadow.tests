@@ -1,3 +1,4 @@
+import glue
 import ./port_log
 import ./terms
 
@@ -30,4 +31,13 @@ test "a statement that misses a minute, or has one twice, is refused" {
   expect is_accepted([(10, 20), (20, 30)])
   expect not is_accepted([(10, 20), (21, 30)]) and not is_accepted([(10, 20), (19, 30)])
   expect not is_accepted([(11, 30)]) and not is_accepted([(10, 31)]) and not is_accepted([])
+}
+
+test "a failure of the old counter is passed on" {
+  contract = terms.read(sample_terms)
+  var visits = port_log.read(sample_events, contract)
+  _ = visits[0].events.remove(0)
+  expect count(visits, contract) fails glue.LibraryError {
+    message: "ValueError: tendered while the ship is at sea",
+  }
 }
