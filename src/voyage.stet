@@ -25,8 +25,8 @@ spec fn opening(legs: [Leg], rules: Rules, sharing: Sharing, earlier: [Timesheet
   }
 }
 
-// Returns a statement for each leg.
-pub fn count(legs: [Leg], rules: Rules, sharing: Sharing) -> List<Timesheet> {
+// Returns a statement for each leg. It uses no port, so the old counter has no say in it.
+pub fn count(legs: [Leg], rules: Rules, sharing: Sharing) -> List<Timesheet> uses nothing {
   claim result.size == legs.size
   claim every at in 0..legs.size {
     is_statement(result[at], legs[at].call, rules, opening(legs, rules, sharing, result[..at], at))
