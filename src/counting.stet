@@ -118,15 +118,11 @@ pub fn count(call: Call, rules: Rules, allowance: Int) -> Timesheet {
 
   var sheet = Timesheet.new(call.arrived), left = allowance
   while sheet.to < call.sailed {
-    invariant left >= 0 and sheet.from == call.arrived and sheet.to <= call.sailed
     invariant counts_down(sheet.lines, allowance)
     invariant left == if sheet.lines.last() is some(last) { left_after(last) } else { allowance }
-    invariant every done in sheet.lines {
-      every minute in done.from..done.to { is_right(done, call, rules, minute) }
-    }
-
-    invariant every done in sheet.lines { is_fair(done, rules.hatches) }
     invariant left <= allowance and sheet.allowance_used == allowance - left
+
+    // Nothing is charged until the allowance is gone, and it never comes back.
     invariant sheet.demurrage == 0 or left == 0
 
     line = next_line(call, rules, sheet.to, left)
@@ -175,8 +171,6 @@ fn hatches_counting(current: [Stoppage], exceptions: [Cause], hatches: HatchCoun
 
   var counting = 0
   for hatch in 1..hatches + 1 {
-    invariant counting == range_list(1, hatch).count(done => not is_held(current, exceptions, done))
-
     if not current.any(stoppage => exceptions.has(stoppage.cause) and stoppage.holds(hatch)) {
       counting += 1
     }

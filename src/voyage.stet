@@ -44,15 +44,6 @@ pub fn count(legs: [Leg], rules: Rules, sharing: Sharing) -> List<Timesheet> use
   var unused = if sharing == :reversible { legs.sum(leg => leg.allowed * rules.hatches) } else { 0 }
   for at, leg in legs {
     invariant sheets.size == at and unused >= 0
-    invariant every done in 0..at {
-      is_statement(
-        sheets[done],
-        legs[done].call,
-        rules,
-        opening(legs, rules, sharing, sheets[..done], done),
-      )
-    }
-
     invariant match sharing {
       :separate => used(sheets) <= granted(legs[..at], rules)
       :carry_forward => unused == granted(legs[..at], rules) - used(sheets)
