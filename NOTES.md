@@ -22,3 +22,22 @@ The spec leaves these open. Each is decided as below until the owner says otherw
 6. Every interval on which the two counters disagree is listed, and their costs explain the whole
    difference between the bills.
 7. Nothing that the old counter says changes the new statement.
+
+## Other rules
+- The allowance doesn't run from arrival until the notice period is over. That period starts when
+  notice is tendered, and runs through rain and days off.
+- The clock stops for good when the cargo is completed, even on demurrage.
+- An excepted stoppage stops the clock even if work went on. A day off runs from local midnight to
+  midnight, and a holiday that's moved by decree stays on its usual date.
+- The minute in which the allowance runs out has the allowance's exceptions. What it counts beyond
+  the allowance is demurrage.
+- Time that's been charged for at one port isn't also taken from the next port's allowance.
+- Real minutes are counted when the clocks change. A time that they skipped is refused, and so is one
+  that they showed twice, unless it has its offset, as in `2026-10-25 03:30+02:00`.
+- Events at the same minute happen in the log's order.
+- The log has to cover every port in the terms, and each stoppage has to end by the time of sailing.
+- Each port's demurrage and each disagreement's cost is rounded to the cent by itself, with halves
+  away from zero. Any cents that this leaves over are shown as rounding.
+- The old counter keeps its two faults: it remembers one stoppage at a time, and it deducts a
+  stoppage on a day off twice. So its lines, and even its bill, can be negative.
+- If the input is refused or the old counter fails, no statement is printed.
