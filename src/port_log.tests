@@ -21,6 +21,22 @@ test "each end is paired with its own beginning, however its hatches are written
   expect ravenna.time_of(:arrived) - volos.time_of(:sailed) == 87 * 60
 }
 
+test "rain, a breakdown, a strike and a local holiday can each be logged" {
+  (word, cause) = each(
+    ("rain", Cause.rain),
+    ("breakdown", Cause.breakdown),
+    ("strike", Cause.strike),
+    ("holiday", Cause.holiday),
+  )
+  stoppage = read_edited("breakdown", word)[1].stoppages[1]
+  expect stoppage.cause == cause and stoppage.label == "{word} at hatch 4"
+  expect stoppage.hatches == [4] and stoppage.to - stoppage.from == 420
+}
+
+test "a notice period can't be logged as a stoppage" {
+  expect refusal("rain began", "notice began") == "6: 'notice began' isn't an event"
+}
+
 test "an event that can't be understood is refused" {
   expect refusal("08 13:00", "08 1pm") == "4: a time must look like 2026-04-09 14:30"
   expect refusal("rain began", "sunday began") == "6: 'sunday began' isn't an event"
@@ -36,6 +52,22 @@ test "events out of order are refused" {
   expect refusal("work started", "arrived") == "4: this call already has 'arrived'"
   expect refusal("work started", "cargo completed") == "4: 'work started' has to come first"
   expect refusal("cargo completed", "sailed") == "11: 'cargo completed' has to come first"
+}
+
+test "the cargo can't be completed without notice" {
+  expect refusal("Volos,2026-04-08 08:00,notice tendered,\n", "")
+    == "10: 'notice tendered' has to come first"
+}
+
+test "events at the same minute happen in the log's order" {
+  shower = "10:00,rain began,\nVolos,2026-04-09 12:00,rain ended"
+  expect refusal(shower, "10:00,rain began,\nVolos,2026-04-09 10:00,rain ended") == "accepted"
+  expect refusal(shower, "10:00,rain ended,\nVolos,2026-04-09 10:00,rain began")
+    == "6: no rain has begun"
+}
+
+test "a stoppage isn't ended by the end of another kind" {
+  expect refusal("12:00,rain ended", "12:00,strike ended") == "7: no strike has begun"
 }
 
 test "a stoppage without both of its ends is refused" {
