@@ -34,6 +34,9 @@ fn read_file(file: cli.File) -> Text {
 }
 
 fn run(options: Options) {
+  // No statement is printed unless the old counter has given all of its own.
+  claim before io.write_stdout(_) { shadow.count returned _ }
+
   terms_text = read_file(options.terms)
   events_text = read_file(options.events)
   contract = terms.read(terms_text) catch e {
@@ -63,6 +66,9 @@ fn run(options: Options) {
 }
 
 fn main() -> u8 {
+  // A failure of the old counter is never taken for success.
+  claim if shadow.count failed _ { result == 4 }
+
   options = cli.read<Options>("waiting-clock") catch e { return cli.report(e) }
   run(options) catch e {
     return io.report(e.trouble.exit_code, "waiting-clock: {system.unquoted_line(e.message)}")

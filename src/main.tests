@@ -1,6 +1,7 @@
 // These tests run the real main, with the real Python, on a simulated machine.
 import json
 import server/scenarios { CommandResult, run_command, start_command, write_file }
+import ./old_counter { OldCounter }
 
 const sample_terms: Str = embed "../sample/terms.json"
 const sample_events: Str = embed "../sample/events.csv"
@@ -35,6 +36,26 @@ test "bad input prints no statement, and says where it's wrong" with scenarios {
     expect run_command("bad events") == failure(
       1,
       "the calendar for Ravenna: ValueError: no calendar for FR, only for CY, DE, GR, IT",
+    )
+  })
+}
+
+test "a wrong command line exits with 2" with scenarios {
+  with_sample(() => {
+    for arguments in ["", "terms", "terms events more"] {
+      outcome = run_command(arguments)
+      expect outcome.exit_code == 2 and outcome.stdout == ""
+    }
+  })
+}
+
+// test/run.sh has the real old counter fail, which takes it several seconds.
+test "if the old counter fails, no statement is printed and the exit code is 4" with scenarios {
+  OldCounter.lines.answer_next([])
+  with_sample(() => {
+    expect run_command("terms events") == failure(
+      4,
+      "the old counter failed: its statement for Volos doesn't have each minute exactly once",
     )
   })
 }
