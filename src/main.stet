@@ -6,6 +6,7 @@ import cli
 import io
 import system
 import ./calls
+import ./old_counter { OldCounter }
 import ./port_log
 import ./report
 import ./shadow
@@ -36,6 +37,14 @@ fn read_file(file: cli.File) -> Text {
 fn run(options: Options) {
   // No statement is printed unless the old counter has given all of its own.
   claim before io.write_stdout(_) { shadow.count returned _ }
+
+  // The new statement is the one that was counted before the old counter was asked anything.
+  claim before voyage.count(_, _, _) { shadow.count never called }
+  claim before report.statement(title, _, _, sheets) {
+    title == "OLD COUNTER" or any voyage.count(_, _, _) returned counted { sheets == counted }
+  }
+
+  claim never uses OldCounter except [shadow.count]
 
   terms_text = read_file(options.terms)
   events_text = read_file(options.events)

@@ -1,7 +1,7 @@
 // These tests run the real main, with the real Python, on a simulated machine.
 import json
 import server/scenarios { CommandResult, run_command, start_command, write_file }
-import ./old_counter { OldCounter }
+import ./timesheet { Line, Pace }
 
 const sample_terms: Str = embed "../sample/terms.json"
 const sample_events: Str = embed "../sample/events.csv"
@@ -57,6 +57,28 @@ test "if the old counter fails, no statement is printed and the exit code is 4" 
       4,
       "the old counter failed: its statement for Volos doesn't have each minute exactly once",
     )
+  })
+}
+
+fn new_statement(printed: Str) -> Str? {
+  (try printed.cut_text("NEW COUNTER").1).cut_text("DISAGREEMENTS").0
+}
+
+test "nothing that the old counter says changes the new statement" (
+  allowance: Pace,
+  demurrage: Pace,
+) with scenarios {
+  for visit in port_log.read(sample_events, terms.read(sample_terms)) {
+    (from, to) = (visit.time_of(:arrived), visit.time_of(:sailed))
+    OldCounter.lines.answer_next([
+      Line { from, to, allowance, demurrage, left: 0, remark: "made up" },
+    ])
+  }
+
+  with_sample(() => {
+    printed = run_command("terms events").stdout
+    expect printed.contains("made up") and new_statement(printed) == new_statement(sample_report)
+    expect amount(printed, "New counter's bill") == "28,800.00"
   })
 }
 
