@@ -1,13 +1,74 @@
 // Gathers all that can stop the clock in a call: the notice period, the calendar's days off and
 // the log's stoppages.
-import ./counting { Call, Stoppage }
+import ./counting { Call, Cause, Stoppage, is_right }
 import ./holidays { Holidays }
-import ./port_log { Visit }
+import ./port_log { Milestone, Visit }
 import ./terms { Port, Terms }
-import ./timesheet { Minute }
+import ./timesheet { Line, Minute }
 import ./voyage { Leg }
 
+// Says that one of these stoppages holds the hatch in that minute, for that cause.
+spec fn is_stopped(stoppages: [Stoppage], cause: Cause, hatch: Int, minute: Int) -> Bool {
+  any stoppage in stoppages {
+    stoppage.cause == cause
+      and stoppage.from <= minute < stoppage.to
+      and (stoppage.hatches.size == 0 or stoppage.hatches.has(hatch))
+  }
+}
+
+spec fn has_reached(visit: Visit, milestone: Milestone, minute: Int) -> Bool {
+  visit.times.get(milestone) is some(at) and at <= minute
+}
+
+// A ship is under notice from when she arrives until her notice is a whole period old. That ends
+// sooner if the cargo is completed, or if work starts and the terms say that it does.
+spec fn is_under_notice(visit: Visit, work_ends_notice: Bool, minute: Int) -> Bool {
+  has_reached(visit, :arrived, minute)
+    and not has_reached(visit, :tendered, minute - visit.port.notice_period.minutes)
+    and not has_reached(visit, :completed, minute)
+    and not (work_ends_notice and has_reached(visit, :started, minute))
+}
+
 pub fn leg(visit: Visit, terms: Terms) -> Leg {
+  claim fails == Holidays.days_off failed _
+  claim if succeeds {
+    result.allowed == visit.port.allowance.minutes
+      and visit.times.get(:arrived) == result.call.arrived
+      and visit.times.get(:completed) == result.call.completed
+      and visit.times.get(:sailed) == result.call.sailed
+  }
+
+  // Notice holds the whole ship, in just the minutes that she's under it.
+  claim if succeeds {
+    every hatch: Int {
+      every minute in result.call.arrived..result.call.completed {
+        is_stopped(result.call.stoppages, :notice, hatch, minute)
+          == (is_under_notice(visit, terms.work_ends_notice, minute)
+            or is_stopped(visit.stoppages, :notice, hatch, minute))
+      }
+    }
+  }
+
+  // Once notice is tendered, the owner never waits longer than the period.
+  claim if succeeds and visit.times.get(:tendered) is some(tendered) {
+    every stoppage in result.call.stoppages {
+      if stoppage.cause == :notice and not visit.stoppages.has(stoppage) {
+        stoppage.to <= tendered + visit.port.notice_period.minutes
+      }
+    }
+  }
+
+  // No logged stoppage is lost, and no rain, breakdown or strike is made up.
+  claim if succeeds {
+    every stoppage in visit.stoppages { result.call.stoppages.has(stoppage) }
+  }
+
+  claim if succeeds {
+    every stoppage in result.call.stoppages {
+      visit.stoppages.has(stoppage) or stoppage.cause is :notice | :holiday | :sunday
+    }
+  }
+
   arrived = visit.time_of(:arrived)
   completed = visit.time_of(:completed)
   stoppages = notice(visit, terms.work_ends_notice)
@@ -15,6 +76,18 @@ pub fn leg(visit: Visit, terms: Terms) -> Leg {
     + visit.stoppages
   call = Call { arrived, completed, sailed: visit.time_of(:sailed), stoppages }
   Leg { call, allowed: visit.port.allowance.minutes }
+}
+
+// **Notice is free.** While it holds the ship, the charterer loses no allowance, and is only
+// charged if there's none left and the terms don't except notice on demurrage.
+pub proof fn notice_is_free(line: Line, call: Call, terms: Terms, minute: Int) {
+  spec left = line.left - line.allowance * (minute - line.from)
+
+  require is_right(line, call, terms.rules(), minute), left >= 0
+  require every hatch: Int { is_stopped(call.stoppages, :notice, hatch, minute) }
+
+  claim line.allowance == 0
+  claim if left > 0 or terms.exceptions_on_demurrage.has(:notice) { line.demurrage == 0 }
 }
 
 // The notice period runs by the clock on the wall, through rain and holidays.

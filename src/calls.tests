@@ -40,3 +40,10 @@ test "work that starts before notice is tendered ends the wait for it" {
     "Good Friday: Fri 10 Apr 00:00 to Sat 11 Apr 00:00",
   ]
 }
+
+test "notice that's tendered late is still awaited, and its period ends with the cargo" {
+  expect stoppages(["09 07:00,work started", "12 09:00,notice tendered"], false)[..2] == [
+    "awaiting notice: Thu 09 Apr 06:00 to Sun 12 Apr 09:00",
+    "notice period: Sun 12 Apr 09:00 to Sun 12 Apr 10:00",
+  ]
+}
