@@ -1,7 +1,7 @@
 // Gathers all that can stop the clock in a call: the notice period, the calendar's days off and
 // the log's stoppages.
 import ./counting { Call, Cause, Stoppage, is_right }
-import ./holidays { Holidays }
+import ./holidays { DayOff, Holidays }
 import ./port_log { Milestone, Visit }
 import ./terms { Port, Terms }
 import ./timesheet { Line, Minute }
@@ -27,6 +27,15 @@ spec fn is_under_notice(visit: Visit, work_ends_notice: Bool, minute: Int) -> Bo
     and not has_reached(visit, :tendered, minute - visit.port.notice_period.minutes)
     and not has_reached(visit, :completed, minute)
     and not (work_ends_notice and has_reached(visit, :started, minute))
+}
+
+// Says that `minute` is in one of these days by the port's own clock, and that it's off for
+// `cause`.
+spec fn is_day_off(days: [DayOff], port: Port, cause: Cause, minute: Int) -> Bool {
+  any day in days {
+    port.time_zone.day(day.date).0 <= minute < port.time_zone.day(day.date).1
+      and ((cause == :holiday and day.holiday is not none) or (cause == :sunday and day.is_sunday))
+  }
 }
 
 pub fn leg(visit: Visit, terms: Terms) -> Leg {
@@ -58,14 +67,23 @@ pub fn leg(visit: Visit, terms: Terms) -> Leg {
     }
   }
 
-  // No logged stoppage is lost, and no rain, breakdown or strike is made up.
-  claim if succeeds {
-    every stoppage in visit.stoppages { result.call.stoppages.has(stoppage) }
+  // The calendar is asked about this port's country, and the local dates of the cargo's time.
+  claim before Holidays.days_off(country, first, last) {
+    country == visit.port.country
+      and first == visit.port.time_zone.date(visit.time_of(:arrived))
+      and last == visit.port.time_zone.date(visit.time_of(:completed))
   }
 
+  // Apart from notice, a hatch is stopped just when the log or the calendar says so.
   claim if succeeds {
-    every stoppage in result.call.stoppages {
-      visit.stoppages.has(stoppage) or stoppage.cause is :notice | :holiday | :sunday
+    any Holidays.days_off(_, _, _) returned days {
+      every cause: Cause, hatch: Int, minute: Int {
+        if cause != :notice {
+          is_stopped(result.call.stoppages, cause, hatch, minute)
+            == (is_stopped(visit.stoppages, cause, hatch, minute)
+              or is_day_off(days, visit.port, cause, minute))
+        }
+      }
     }
   }
 
@@ -107,9 +125,22 @@ fn notice(visit: Visit, work_ends_notice: Bool) -> List<Stoppage> {
 }
 
 fn days_off(port: Port, first: Minute, last: Minute) -> List<Stoppage> {
+  claim if succeeds {
+    any Holidays.days_off(_, _, _) returned days {
+      every cause: Cause, hatch: Int, minute: Int {
+        is_stopped(result, cause, hatch, minute) == is_day_off(days, port, cause, minute)
+      }
+    }
+  }
+
   clock = port.time_zone
+  listed = Holidays.days_off(port.country, clock.date(first), clock.date(last))
   var stoppages = List<Stoppage>()
-  for day in Holidays.days_off(port.country, clock.date(first), clock.date(last)) {
+  for at, day in listed {
+    invariant every cause: Cause, hatch: Int, minute: Int {
+      is_stopped(stoppages, cause, hatch, minute) == is_day_off(listed[..at], port, cause, minute)
+    }
+
     (from, to) = clock.day(day.date)
     if day.holiday is some(label) {
       stoppages.push(Stoppage { cause: :holiday, from, to, label })

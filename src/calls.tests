@@ -2,6 +2,7 @@ import ./port_log
 import ./terms
 
 const sample_terms: Str = embed "../sample/terms.json"
+const sample_events: Str = embed "../sample/events.csv"
 
 // Lists the stoppages of a call at Volos, which lasts from Thursday 9 April 2026 to Easter Sunday.
 fn stoppages(events: [Str], work_ends_notice: Bool) -> List<Text> {
@@ -46,4 +47,18 @@ test "notice that's tendered late is still awaited, and its period ends with the
     "awaiting notice: Thu 09 Apr 06:00 to Sun 12 Apr 09:00",
     "notice period: Sun 12 Apr 09:00 to Sun 12 Apr 10:00",
   ]
+}
+
+test "a later port's days off follow its own calendar and its own clock" {
+  contract = terms.read(sample_terms)
+  visits = port_log.read(sample_events.replace("2026-04-18", "2026-04-26"), contract)
+  rome = contract.ports[1].time_zone
+  expect leg(visits[1], contract).call.stoppages
+      .filter(it => it.cause is :holiday | :sunday)
+      .map(it => "{it.label}: {rome.show(it.from)} to {rome.show(it.to)}")
+    == [
+      "Sunday: Sun 19 Apr 00:00 to Mon 20 Apr 00:00",
+      "Liberation Day: Sat 25 Apr 00:00 to Sun 26 Apr 00:00",
+      "Sunday: Sun 26 Apr 00:00 to Mon 27 Apr 00:00",
+    ]
 }

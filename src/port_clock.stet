@@ -83,6 +83,20 @@ test "the days on which the clocks change have 23 and 25 hours" {
   expect end - start == hours * 60
 }
 
+test "each day of a year runs from one local midnight to the next" {
+  name = each("Asia/Nicosia", "Europe/Athens", "Europe/Berlin", "Europe/Rome")
+  clock = PortClock.read(name) else panic("that's a zone")
+  year = each(2000, 2026, 2099)
+  first = time.Date { year, month: 1, day: 1 }
+  var midnight = clock.parse("{first} 00:00")
+  for date in first.through(time.Date { year, month: 12, day: 31 }) {
+    (start, end) = clock.day(date)
+    expect start == midnight and clock.show(end).ends_with(" 00:00")
+    expect clock.date(start) == date and clock.date(end - 1) == date
+    midnight = end
+  }
+}
+
 test "a time that isn't exactly one minute is refused" {
   expect athens().parse("2026-03-29 03:30") fails BadTime.skipped
   expect athens().parse("2026-10-25 03:30") fails BadTime.repeated
