@@ -6,6 +6,8 @@ pub data Disagreement { from: Minute, to: Minute, by_old: Line, by_new: Line }
 
 // The hatch-minutes that the new counter takes from the allowance here, less the old one's.
 pub fn Disagreement.allowance(self) -> Int {
+  claim result == extra_allowance([self])
+
   (@by_new.allowance - @by_old.allowance) * (@to - @from)
 }
 
@@ -41,6 +43,10 @@ spec fn is_complete(found: [Disagreement], by_old: [Line], by_new: [Line], until
   }
 }
 
+spec fn extra_allowance(found: [Disagreement]) -> Int {
+  found.sum(it => (it.by_new.allowance - it.by_old.allowance) * (it.to - it.from))
+}
+
 spec fn extra_demurrage(found: [Disagreement]) -> Int {
   found.sum(it => (it.by_new.demurrage - it.by_old.demurrage) * (it.to - it.from))
 }
@@ -49,6 +55,12 @@ spec fn extra_demurrage(found: [Disagreement]) -> Int {
 spec fn charged(lines: [Line], at: Int, minute: Int) -> Int {
   lines[..at].sum(line => line.demurrage * (line.to - line.from))
     + if at < lines.size { lines[at].demurrage * (minute - lines[at].from) } else { 0 }
+}
+
+// The allowance that's used up to `minute`, likewise.
+spec fn used(lines: [Line], at: Int, minute: Int) -> Int {
+  lines[..at].sum(line => line.allowance * (line.to - line.from))
+    + if at < lines.size { lines[at].allowance * (minute - lines[at].from) } else { 0 }
 }
 
 spec fn is_at(sheet: Timesheet, at: Int, minute: Int) -> Bool {
@@ -65,6 +77,7 @@ pub fn compare(by_old: Timesheet, by_new: Timesheet) -> List<Disagreement> {
   claim every it in result { is_between(it, by_old.lines, by_new.lines) }
   claim is_complete(result, by_old.lines, by_new.lines, by_old.to)
   claim every at in 1..result.size { result[at - 1].to <= result[at].from }
+  claim extra_allowance(result) == by_new.allowance_used - by_old.allowance_used
   claim extra_demurrage(result) == by_new.demurrage - by_old.demurrage
 
   var found = List<Disagreement>(), from = by_old.from, old_at = 0, new_at = 0
@@ -74,6 +87,8 @@ pub fn compare(by_old: Timesheet, by_new: Timesheet) -> List<Disagreement> {
     invariant every it in found { is_between(it, by_old.lines, by_new.lines) and it.to <= from }
     invariant is_complete(found, by_old.lines, by_new.lines, from)
     invariant every at in 1..found.size { found[at - 1].to <= found[at].from }
+    invariant extra_allowance(found)
+      == used(by_new.lines, new_at, from) - used(by_old.lines, old_at, from)
     invariant extra_demurrage(found)
       == charged(by_new.lines, new_at, from) - charged(by_old.lines, old_at, from)
 
