@@ -43,11 +43,18 @@ spec fn is_complete(found: [Disagreement], by_old: [Line], by_new: [Line], until
   }
 }
 
+// Says that `found` is exactly the intervals that the statements count differently, in order.
+pub spec fn are_disagreements(found: [Disagreement], by_old: Timesheet, by_new: Timesheet) -> Bool {
+  every it in found { is_between(it, by_old.lines, by_new.lines) }
+    and is_complete(found, by_old.lines, by_new.lines, by_old.to)
+    and every at in 1..found.size { found[at - 1].to <= found[at].from }
+}
+
 spec fn extra_allowance(found: [Disagreement]) -> Int {
   found.sum(it => (it.by_new.allowance - it.by_old.allowance) * (it.to - it.from))
 }
 
-spec fn extra_demurrage(found: [Disagreement]) -> Int {
+pub spec fn extra_demurrage(found: [Disagreement]) -> Int {
   found.sum(it => (it.by_new.demurrage - it.by_old.demurrage) * (it.to - it.from))
 }
 
@@ -74,9 +81,7 @@ spec fn is_at(sheet: Timesheet, at: Int, minute: Int) -> Bool {
 // Returns the disagreements in order of time. Lines that differ only in their remarks agree.
 pub fn compare(by_old: Timesheet, by_new: Timesheet) -> List<Disagreement> {
   require by_old.from == by_new.from, by_old.to == by_new.to
-  claim every it in result { is_between(it, by_old.lines, by_new.lines) }
-  claim is_complete(result, by_old.lines, by_new.lines, by_old.to)
-  claim every at in 1..result.size { result[at - 1].to <= result[at].from }
+  claim are_disagreements(result, by_old, by_new)
   claim extra_allowance(result) == by_new.allowance_used - by_old.allowance_used
   claim extra_demurrage(result) == by_new.demurrage - by_old.demurrage
 

@@ -7,6 +7,11 @@ pub spec fn day(terms: Terms) -> Int { 1440 * terms.hatches }
 
 // The contract's price of this time, in cents.
 pub spec fn cents(hatch_minutes: Int, terms: Terms) -> Int {
+  opaque
+
+  claim 2 * (result * day(terms) - terms.demurrage_per_day.units * hatch_minutes).abs()
+    <= day(terms)
+
   share = terms.demurrage_per_day.units * hatch_minutes
   nearest = (2 * share.abs() + day(terms)) / (2 * day(terms))
   if share < 0 { -nearest } else { nearest }
@@ -25,9 +30,13 @@ pub fn price(hatch_minutes: Int, terms: Terms) -> Money {
     else panic("the limits on the rate and the dates keep this in range")
 }
 
+pub spec fn billed(sheets: [Timesheet], terms: Terms) -> Int {
+  sheets.sum(sheet => cents(sheet.demurrage, terms))
+}
+
 // Each port's demurrage is rounded once, and the bill is their sum.
 pub fn bill(sheets: [Timesheet], terms: Terms) -> Money {
-  claim result.units == sheets.sum(sheet => cents(sheet.demurrage, terms))
+  claim result.units == billed(sheets, terms)
 
   // A voyage that's never on demurrage costs nothing, and time that's saved isn't paid back.
   claim if sheets.all(sheet => sheet.demurrage == 0) { result == 0 }

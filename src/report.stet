@@ -1,10 +1,11 @@
 // Lays out the statements as plain text.
 import printf
 import unicode
-import ./comparison { Disagreement, compare }
+import ./comparison { Disagreement }
 import ./port_clock { PortClock }
 import ./port_log { Visit }
 import ./pricing { bill, price }
+import ./reconciliation { Reconciliation, reconcile }
 import ./terms { Money, Terms }
 import ./timesheet { Line, Timesheet }
 
@@ -61,11 +62,10 @@ pub fn disagreements(
   )
   text.add("demurrage rate, which only reaches the bill later, if the allowance runs out.\n")
 
-  var listed: Money = 0
+  Reconciliation { by_port, old_bill, cost, rounding, new_bill } = reconcile(by_old, by_new, terms)
   for at, visit in visits {
     text.add("\n{port_heading(visit)}\n")
-    found = compare(by_old[at], by_new[at])
-    listed += found.sum(it => price(it.demurrage(), terms))
+    found = by_port[at]
     text.add(
       if found.is_empty() {
         "The counters agree.\n"
@@ -75,15 +75,11 @@ pub fn disagreements(
     )
   }
 
-  old_bill = bill(by_old, terms)
-  new_bill = bill(by_new, terms)
   var rows: List<List<Text>> = [
     ["Old counter's bill", money(old_bill, terms)],
-    ["Cost of disagreements", money(listed, terms)],
+    ["Cost of disagreements", money(cost, terms)],
   ]
 
-  // The time adds up exactly, but each cost and each port's bill is rounded by itself.
-  rounding = new_bill - old_bill - listed
   if rounding != 0 { rows.push(["Rounding", money(rounding, terms)]) }
   rows.push(["New counter's bill", money(new_bill, terms)])
   "{text}\n{unicode.format_table(rows, [:left, :right])}"
