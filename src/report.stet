@@ -118,9 +118,21 @@ fn port_heading(visit: Visit) -> Text {
 // Shows hatch-minutes as the whole ship's time, to the nearest second.
 fn span(hatch_minutes: Int, terms: Terms) -> Text {
   if hatch_minutes == 0 { return "-" }
-  seconds = (hatch_minutes.abs() * 60 + terms.hatches / 2) / terms.hatches
+  (hours, minutes, seconds) = ship_time(hatch_minutes, terms)
   sign = if hatch_minutes < 0 { "-" } else { "" }
-  "{sign}{seconds / 3600}:{(seconds / 60 % 60).zero_pad(2)}:{(seconds % 60).zero_pad(2)}"
+  "{sign}{hours}:{minutes.zero_pad(2)}:{seconds.zero_pad(2)}"
+}
+
+// Returns the hours, minutes and seconds, without a sign.
+fn ship_time(hatch_minutes: Int, terms: Terms) -> (Int, Int, Int) {
+  claim result.0 >= 0 and 0 <= result.1 < 60 and 0 <= result.2 < 60
+
+  // It's within half a second of the exact time, however many hatches there are.
+  spec shown = result.0 * 3600 + result.1 * 60 + result.2
+  claim 2 * (shown * terms.hatches - hatch_minutes.abs() * 60).abs() <= terms.hatches
+
+  seconds = (hatch_minutes.abs() * 60 + terms.hatches / 2) / terms.hatches
+  (seconds / 3600, seconds / 60 % 60, seconds % 60)
 }
 
 fn money(amount: Money, terms: Terms) -> Text {

@@ -1,0 +1,28 @@
+import ./counting { HatchCount }
+
+const sample_terms: Str = embed "../sample/terms.json"
+
+fn span_with(hatches: HatchCount, hatch_minutes: Int) -> Text {
+  span(hatch_minutes, Terms { ..terms.read(sample_terms), hatches })
+}
+
+test span_with {
+  7, 0      => "-"
+  7, 1      => "0:00:09"
+  7, 2      => "0:00:17"
+  7, 419    => "0:59:51"
+  8, 1      => "0:00:08"
+  8, -1     => "-0:00:08"
+  100, 1    => "0:00:01"
+  100, 5999 => "0:59:59"
+  1, 6001   => "100:01:00"
+}
+
+test "an hour is shown as an hour, however many hatches there are" {
+  for hatches in 1..=100 { expect span_with(hatches, 60 * hatches) == "1:00:00" }
+}
+
+test "a name can't add a line to the report" {
+  forged = Terms { ..terms.read(sample_terms), vessel: "MV\nForged", currency: "US\nD" }
+  expect heading(forged).lines().size == 2
+}
