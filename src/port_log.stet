@@ -53,10 +53,45 @@ type Reading {
   latest: Minute = 0,
 }
 
+// How many times this has happened to the hatch, up to and including `minute`.
+spec fn so_far(events: [Event], happening: Happening, hatch: Int, minute: Int) -> Int {
+  events.count(it => it.happening == happening and it.at <= minute and includes(it.hatches, hatch))
+}
+
+spec fn includes(hatches: [Int], hatch: Int) -> Bool { hatches.size == 0 or hatches.has(hatch) }
+
+spec fn holding(stoppages: [Stoppage], cause: Cause, hatch: Int, minute: Int) -> Int {
+  stoppages.count(
+    it => it.cause == cause and it.from <= minute < it.to and includes(it.hatches, hatch)
+  )
+}
+
+// Says that in each minute, a hatch has as many stoppages as have begun and not ended. So the end
+// of one can't release it from another. Those in `unended` are still to be paired.
+spec fn is_paired(visit: Visit, unended: [Event]) -> Bool {
+  every cause: Cause, hatch: Int, minute: Int {
+    holding(visit.stoppages, cause, hatch, minute) + so_far(unended, :began(cause), hatch, minute)
+      == so_far(visit.events, :began(cause), hatch, minute)
+        - so_far(visit.events, :ended(cause), hatch, minute)
+  }
+}
+
+spec fn Reading.is_sound(self) -> Bool {
+  every visit in @visits { is_paired(visit, []) }
+    and every event in @unended { event.happening is :began(_) and event.at <= @latest }
+    and if @current is some(visit) { is_paired(visit, @unended) } else { @unended.size == 0 }
+}
+
 // Returns a Visit for each of the terms' ports.
 pub fn read(text: Str, terms: Terms) -> List<Visit> {
+  claim if succeeds {
+    every visit in result { is_paired(visit, []) }
+  }
+
   var rows = csv.named_reader(text, ','), reading = Reading {}
   while rows.next() {
+    invariant reading.is_sound()
+
     row = rows.decode<Row>(csv.RecordOptions { trim_cells: true })
     reading.add(row, terms) catch Refusal(e) { fail BadLog { line: rows.line, reason: e.reason } }
   }
@@ -69,6 +104,9 @@ pub fn read(text: Str, terms: Terms) -> List<Visit> {
 }
 
 fn Reading.add(edit self, row: Row, terms: Terms) {
+  proved require @is_sound()
+  claim if succeeds { @is_sound() }
+
   port = terms.ports.get(@visits.size) else fail Refusal { reason: "the terms have no more ports" }
   if row.port != port.name { fail Refusal { reason: "expected an event at {port.name}" } }
 

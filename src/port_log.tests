@@ -21,6 +21,12 @@ test "each end is paired with its own beginning, however its hatches are written
   expect ravenna.time_of(:arrived) - volos.time_of(:sailed) == 87 * 60
 }
 
+test "two stoppages that are alike each need their own end" {
+  alike = sample.replace("breakdown", "rain").replace(",2 3", ",")
+  stoppages = read(alike, terms.read(sample_terms))[0].stoppages
+  expect stoppages.map(it => it.to - it.from) == [120, 600, 480]
+}
+
 test "rain, a breakdown, a strike and a local holiday can each be logged" {
   (word, cause) = each(
     ("rain", Cause.rain),
