@@ -76,21 +76,42 @@ spec fn is_paired(visit: Visit, unended: [Event]) -> Bool {
   }
 }
 
-spec fn Reading.is_sound(self) -> Bool {
-  every visit in @visits { is_paired(visit, []) }
-    and every event in @unended { event.happening is :began(_) and event.at <= @latest }
-    and if @current is some(visit) { is_paired(visit, @unended) } else { @unended.size == 0 }
+// Says that the visit's times are those of its events.
+spec fn has_logged_times(visit: Visit) -> Bool {
+  every milestone: Milestone, at: Minute {
+    (visit.times.get(milestone) == at)
+      == any event in visit.events { event.happening == :reached(milestone) and event.at == at }
+  }
+}
+
+spec fn is_faithful(visit: Visit, port: Port?, unended: [Event]) -> Bool {
+  port == visit.port and has_logged_times(visit) and is_paired(visit, unended)
+}
+
+spec fn have_begun(unended: [Event], now: Int) -> Bool {
+  every event in unended { event.happening is :began(_) and event.at <= now }
+}
+
+spec fn Reading.is_sound(self, terms: Terms) -> Bool {
+  every at, visit in @visits { is_faithful(visit, terms.ports.get(at), []) }
+    and have_begun(@unended, @latest)
+    and if @current is some(visit) {
+      is_faithful(visit, terms.ports.get(@visits.size), @unended)
+    } else {
+      @unended.size == 0
+    }
 }
 
 // Returns a Visit for each of the terms' ports.
 pub fn read(text: Str, terms: Terms) -> List<Visit> {
   claim if succeeds {
-    every visit in result { is_paired(visit, []) }
+    result.size == terms.ports.size
+      and every at, visit in result { is_faithful(visit, terms.ports[at], []) }
   }
 
   var rows = csv.named_reader(text, ','), reading = Reading {}
   while rows.next() {
-    invariant reading.is_sound()
+    invariant reading.is_sound(terms)
 
     row = rows.decode<Row>(csv.RecordOptions { trim_cells: true })
     reading.add(row, terms) catch Refusal(e) { fail BadLog { line: rows.line, reason: e.reason } }
@@ -104,8 +125,8 @@ pub fn read(text: Str, terms: Terms) -> List<Visit> {
 }
 
 fn Reading.add(edit self, row: Row, terms: Terms) {
-  proved require @is_sound()
-  claim if succeeds { @is_sound() }
+  proved require @is_sound(terms)
+  claim if succeeds { @is_sound(terms) }
 
   port = terms.ports.get(@visits.size) else fail Refusal { reason: "the terms have no more ports" }
   if row.port != port.name { fail Refusal { reason: "expected an event at {port.name}" } }
@@ -119,13 +140,7 @@ fn Reading.add(edit self, row: Row, terms: Terms) {
 
   if @current is none and event.happening == :reached(:arrived) { @current = Visit { port } }
   var visit = @current.take() else fail Refusal { reason: "the ship hasn't arrived yet" }
-  match event.happening {
-    :reached(milestone) => visit.reach(milestone, event.at)
-    :began(_) => @unended.push(event)
-    :ended(cause) => visit.stoppages.push(end_stoppage(edit @unended, cause, event))
-  }
-
-  visit.events.push(event)
+  visit.record(event, edit @unended)
   if event.happening != :reached(:sailed) {
     @current = visit
   } else if @unended.first() is some(Event { happening: :began(cause), at, hatches }) {
@@ -133,6 +148,21 @@ fn Reading.add(edit self, row: Row, terms: Terms) {
   } else {
     @visits.push(visit)
   }
+}
+
+fn Visit.record(edit self, event: Event, edit unended: List<Event>) {
+  proved require has_logged_times(self), is_paired(self, unended), have_begun(unended, event.at)
+  claim @port == old @port
+  claim if succeeds { has_logged_times(self) }
+  claim if succeeds { is_paired(self, unended) and have_begun(unended, event.at) }
+
+  match event.happening {
+    :reached(milestone) => @reach(milestone, event.at)
+    :began(_) => unended.push(event)
+    :ended(cause) => @stoppages.push(end_stoppage(edit unended, cause, event))
+  }
+
+  @events.push(event)
 }
 
 fn Visit.reach(edit self, milestone: Milestone, at: Minute) {
