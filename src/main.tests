@@ -1,6 +1,8 @@
 // These tests run the real main, with the real Python, on a simulated machine.
 import json
 import server/scenarios { CommandResult, run_command, start_command, write_file }
+import ./audit
+import ./model
 import ./timesheet { Line, Pace }
 
 const sample_terms: Str = embed "../sample/terms.json"
@@ -333,4 +335,20 @@ test "the counters agree when no stoppages overlap" (contract: Contract, stays: 
         .count("The counters agree.")
       == 2
   })
+}
+
+fn check_against_model(drawn: model.Voyage) {
+  with_sample(() => {
+    write_file("terms", drawn.terms_json())
+    write_file("events", drawn.events_csv())
+    outcome = run_command("terms events")
+    expect outcome.stderr == "" and outcome.exit_code == 0
+
+    audit.check_statement(outcome.stdout, "NEW COUNTER", drawn, drawn.by_new())
+  })
+}
+
+test "every printed line matches a model that goes a minute at a time" (drawn: model.Voyage)
+    with scenarios {
+  check_against_model(drawn)
 }

@@ -1,0 +1,94 @@
+// Checks a printed report as the other party would, a line at a time, against the model's minutes.
+// The report may cut the time into lines as it likes, if each line is true of all its minutes.
+import ./model { Counted, Voyage }
+
+// Returns the paragraphs that follow this title, each as its rows of cells.
+fn tables_after(printed: Str, title: Str) -> List<List<List<Text>>> {
+  rest = printed.cut_text("\n{title}\n\n").1 else panic("the report lacks a section")
+  rest.split_text("\n\n").map(paragraph => paragraph.lines().map(line => cells(line)))
+}
+
+fn cells(line: Str) -> List<Text> {
+  line.split_text("  ").filter(cell => not cell.is_blank()).map(cell => "{cell.trim()}")
+}
+
+// Rounds halves away from zero.
+fn nearest(numerator: Int, denominator: Int) -> Int {
+  is_half_or_more = 2 * (numerator % denominator).abs() >= denominator
+  numerator / denominator + if is_half_or_more { numerator.sign() } else { 0 }
+}
+
+fn sign(amount: Int) -> Str {
+  if amount < 0 { "-" } else { "" }
+}
+
+fn duration(voyage: Voyage, hatch_minutes: Int) -> Text {
+  if hatch_minutes == 0 { return "-" }
+  whole = hatch_minutes.abs() / voyage.hatches
+  seconds = nearest(hatch_minutes.abs() % voyage.hatches * 60, voyage.hatches)
+  "{sign(hatch_minutes)}{whole / 60}:{(whole % 60).zero_pad(2)}:{seconds.zero_pad(2)}"
+}
+
+fn cents(voyage: Voyage, hatch_minutes: Int) -> Int {
+  nearest(voyage.cents_a_day() * hatch_minutes, 1440 * voyage.hatches)
+}
+
+fn dollars(amount: Int) -> Text {
+  "{sign(amount)}{(amount.abs() / 100).with_commas()}.{(amount.abs() % 100).zero_pad(2)}"
+}
+
+fn bill(voyage: Voyage, counted: [List<Counted>]) -> Int {
+  counted.sum(minutes => cents(voyage, minutes.sum(it => it.demurrage)))
+}
+
+fn heading(voyage: Voyage, at: Int) -> Text {
+  stay = voyage.stays[at]
+  arrived = stay.harbour.date(voyage.arrival(at))
+  "{stay.harbour.title}, arrived {arrived}, allowed {stay.allowed.show()} ({stay.harbour.time_zone} time)"
+}
+
+// Returns how long after arrival the port's clock showed this time, looking from `first` to `last`.
+fn minute_of(voyage: Voyage, at: Int, shown: Str, first: Int, last: Int) -> Int {
+  arrival = voyage.arrival(at)
+  for after in first..=last {
+    if voyage.stays[at].harbour.show(arrival + after) == shown { return after }
+  }
+
+  panic("a printed time is out of order, or outside the stay")
+}
+
+pub fn check_statement(printed: Str, title: Str, voyage: Voyage, counted: [List<Counted>]) {
+  tables = tables_after(printed, title)
+  for at, minutes in counted {
+    rows = tables[at]
+    expect rows[0] == [heading(voyage, at)]
+    expect rows[1] == ["From", "To", "Allowance", "Left", "Demurrage", "Remarks"]
+
+    var from = 0
+    for row in rows[2..rows.size - 1] {
+      to = minute_of(voyage, at, row[1], from + 1, minutes.size)
+      used = minutes[from..to].sum(it => it.allowance)
+      expect row == [
+        voyage.stays[at].harbour.show(voyage.arrival(at) + from),
+        row[1],
+        duration(voyage, used),
+        duration(voyage, minutes[from].left - used),
+        duration(voyage, minutes[from..to].sum(it => it.demurrage)),
+        minutes[from].remark,
+      ]
+      expect minutes[from..to].all(it => it.remark == row[5])
+      from = to
+    }
+
+    expect from == minutes.size
+    charged = minutes.sum(it => it.demurrage)
+    expect rows[rows.size - 1] == [
+      "Total",
+      duration(voyage, minutes.sum(it => it.allowance)),
+      duration(voyage, charged),
+      "USD {dollars(cents(voyage, charged))}",
+    ]
+  }
+
+  expect tables[counted.size] == [["Demurrage due: USD {dollars(bill(voyage, counted))}"]]
+}

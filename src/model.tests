@@ -1,0 +1,278 @@
+// Generated voyages, and a model that counts them a minute at a time. It shares no code with the
+// program, and has its own clocks and calendar. Its minutes are counted from 2026 in UTC.
+import json
+import time
+
+pub table Harbour | title: Str | country: Str | time_zone: Str  | winter_offset: Int {
+  volos           | "Volos"    | "GR"         | "Europe/Athens" | 2
+  ravenna         | "Ravenna"  | "IT"         | "Europe/Rome"   | 1
+  limassol        | "Limassol" | "CY"         | "Asia/Nicosia"  | 2
+  hamburg         | "Hamburg"  | "DE"         | "Europe/Berlin" | 1
+}
+
+// A voyage begins just before something that's easy to get wrong.
+pub table Season  | month: Int | day: Int {
+  clocks_back     | 10         | 24
+  clocks_forward  | 3          | 28
+  clean_monday    | 2          | 20
+  western_easter  | 4          | 2
+  orthodox_easter | 4          | 9
+  new_year        | 12         | 31
+}
+
+// The holidays that a voyage can reach from those seasons.
+table holiday(harbour: Harbour, month: Int, day: Int) -> Str? {
+  _                               | 1  | 1  => "New Year's Day"
+  :volos or :limassol or :ravenna | 1  | 6  => "Epiphany"
+  :volos or :limassol             | 2  | 23 => "Clean Monday"
+  :limassol                       | 4  | 1  => "National Day"
+  :hamburg                        | 4  | 3  => "Good Friday"
+  :ravenna                        | 4  | 5  => "Easter"
+  :ravenna or :hamburg            | 4  | 6  => "Easter Monday"
+  :volos or :limassol             | 4  | 10 => "Good Friday"
+  :volos or :limassol             | 4  | 12 => "Easter"
+  :volos or :limassol             | 4  | 13 => "Easter Monday"
+  :volos or :limassol             | 10 | 28 => "Ochi Day"
+  :ravenna                        | 11 | 1  => "All Saints' Day"
+  _                               | _  | _  => none
+}
+
+const first_day = time.Date { year: 2026, month: 1, day: 1 }
+
+fn utc_midnight(month: Int, day: Int) -> Int {
+  1440 * time.days_between(first_day, time.Date.of(2026, month, day) else panic("not a date"))
+}
+
+const summer_begins = utc_midnight(3, 29) + 60
+const summer_ends = utc_midnight(10, 25) + 60
+
+fn Harbour.offset(self, minute: Int) -> Int {
+  @winter_offset + if summer_begins <= minute < summer_ends { 1 } else { 0 }
+}
+
+pub fn Harbour.date(self, minute: Int) -> time.Date {
+  first_day.plus_days((minute + 60 * @offset(minute)) / 1440) else panic("not a date")
+}
+
+// Has the offset only in the hour that the clocks show twice.
+fn Harbour.clock(self, minute: Int) -> Text {
+  shown = "{((minute / 60 + @offset(minute)) % 24).zero_pad(2)}:{(minute % 60).zero_pad(2)}"
+  if summer_ends - 60 <= minute < summer_ends + 60 {
+    "{shown}+0{@offset(minute)}:00"
+  } else {
+    shown
+  }
+}
+
+pub fn Harbour.show(self, minute: Int) -> Text {
+  date = @date(minute)
+  weekday = ["Mon", "Tue", "Wed", "Thu", "Fri", "Sat", "Sun"][date.weekday() - 1]
+  "{weekday} {date.day.zero_pad(2)} {time.month_names[date.month - 1].first_bytes(3)} {@clock(minute)}"
+}
+
+pub type Hours = Int where 0 <= it <= 36
+pub type Minutes = Int where 0 <= it < 60
+pub data Length { hours: Hours, minutes: Minutes }
+
+fn Length.total(self) -> Int { @hours * 60 + @minutes }
+pub fn Length.show(self) -> Text { "{@hours}:{@minutes.zero_pad(2)}" }
+
+pub type Cause = rain | breakdown | strike | holiday | sunday | notice
+pub type Logged = Cause where it is :rain | :breakdown | :strike | :holiday
+
+// A stoppage that begins so long after arrival. Its hatches wrap around to fit the ship.
+pub data Stop { cause: Logged, hatches: Hatches, after: Length, length: Length }
+pub type Hatches = List<u8> where it.size <= 3
+pub type Stops = List<Stop> where it.size <= 6
+
+pub data Stay {
+  harbour: Harbour,
+  allowed: Length,
+  notice: Length,
+  at_sea: Length,    // before arriving
+  tendered: Length,  // after arriving
+  started: Length,   // likewise
+  early: Length,     // how far short of 60 hours the cargo takes, so that most stays are long
+  lingers: Length,   // after the last other event
+  stops: Stops,
+}
+
+// When an exception applies.
+pub type Scope = in_allowance | throughout | not_at_all
+pub type Sharing = separate | carry_forward | reversible
+pub type HatchCount = Int where 1 <= it <= 100
+pub type Stays = List<Stay> where 1 <= it.size <= 3
+
+pub data Voyage {
+  season: Season,
+  hatches: HatchCount,
+  dollars_a_day: u16,
+  more_cents: u8,
+  scopes: [Scope; 6],  // by Cause
+  work_ends_notice: Bool,
+  sharing: Sharing,
+  stays: Stays,
+}
+
+pub fn Voyage.cents_a_day(self) -> Int { Int(@dollars_a_day) * 100 + Int(@more_cents) }
+
+fn Voyage.lists(self, cause: Cause, on_demurrage: Bool) -> Bool {
+  scope = @scopes[Int(cause)]
+  scope == :throughout or (scope == :in_allowance and not on_demurrage)
+}
+
+fn Voyage.excepts(self, cause: Cause, left: Int) -> Bool {
+  @lists(cause, left == 0) or (cause == :notice and left > 0)
+}
+
+fn Stop.from(self) -> Int { @after.total() }
+fn Stop.to(self) -> Int { @after.total() + @length.total() }
+
+fn Stop.named(self, hatches: Int) -> List<Int> {
+  Set.of(@hatches.map(hatch => Int(hatch) % hatches + 1)).keys().sorted()
+}
+
+fn spaced(numbers: [Int]) -> Text { numbers.map(number => "{number}").join(" ") }
+
+fn Stay.completed(self) -> Int {
+  max(max(@tendered.total(), @started.total()), 60 * 60 - @early.total())
+}
+
+fn Stay.sailed(self) -> Int {
+  max(@completed(), @stops.map(stop => stop.to()).max() else 0) + @lingers.total()
+}
+
+pub fn Voyage.arrival(self, at: Int) -> Int {
+  utc_midnight(@season.month, @season.day)
+    + @stays[..at].sum(stay => stay.at_sea.total() + stay.sailed())
+    + @stays[at].at_sea.total()
+}
+
+pub fn Voyage.terms_json(self) -> Text {
+  ports = @stays.map(stay => """
+    \{"name": "{stay.harbour.title}", "country": "{stay.harbour.country}",
+    "time_zone": "{stay.harbour.time_zone}",
+    "allowance": "{stay.allowed.show()}", "notice_period": "{stay.notice.show()}"}
+    """)
+  """
+    \{"vessel": "Test", "hatches": {@hatches}, "currency": "USD",
+    "demurrage_per_day": {@cents_a_day() / 100}.{(@cents_a_day() % 100).zero_pad(2)},
+    "work_ends_notice": {@work_ends_notice}, "sharing": "{@sharing.name}",
+    "exceptions": {@exceptions_json(false)}, "exceptions_on_demurrage": {@exceptions_json(true)},
+    "ports": [{ports.join(",")}]}
+    """
+}
+
+fn Voyage.exceptions_json(self, on_demurrage: Bool) -> Text {
+  json.encode(Cause.all.filter(it => @lists(it, on_demurrage)).map(it => "{it.name}"))
+}
+
+pub fn Voyage.events_csv(self) -> Text {
+  var text = "port,time,event,hatches\n"
+  for at, stay in @stays {
+    var events: List<(Int, Text)> = [
+      (0, "arrived,"),
+      (stay.tendered.total(), "notice tendered,"),
+      (stay.started.total(), "work started,"),
+      (stay.completed(), "cargo completed,"),
+    ]
+    for stop in stay.stops {
+      events.push((stop.from(), "{stop.cause.name} began,{spaced(stop.named(@hatches))}"))
+      events.push((stop.to(), "{stop.cause.name} ended,{spaced(stop.named(@hatches))}"))
+    }
+
+    events.push((stay.sailed(), "sailed,"))
+    harbour = stay.harbour
+    for (after, words) in events.sorted_by(event => event.0) {
+      minute = @arrival(at) + after
+      text.add("{harbour.title},{harbour.date(minute)} {harbour.clock(minute)},{words}\n")
+    }
+  }
+
+  text
+}
+
+// How one minute counts, in hatch-minutes. `left` is the allowance when it begins.
+pub data Counted { allowance: Int, demurrage: Int, left: Int, remark: Text }
+
+// Returns each minute of each stay, as the new counter should count it.
+pub fn Voyage.by_new(self) -> List<List<Counted>> {
+  @count((stay, date, now, left) => @new_minute(stay, date, now, left))
+}
+
+// `judge` says how many hatches count so many minutes after arrival, and why.
+fn Voyage.count(self, judge: fn(Stay, time.Date, Int, Int) -> (Int, Text)) -> List<List<Counted>> {
+  var by_stay = List<List<Counted>>(), left = 0
+  if @sharing == :reversible { left = @stays.sum(stay => stay.allowed.total() * @hatches) }
+  for at, stay in @stays {
+    if @sharing == :separate { left = 0 }
+    if @sharing != :reversible { left += stay.allowed.total() * @hatches }
+
+    arrival = @arrival(at)
+    var minutes = List<Counted>()
+    for now in 0..stay.completed() {
+      (hatches, remark) = judge(stay, stay.harbour.date(arrival + now), now, left)
+      allowance = if left == 0 { 0 } else { min(hatches, left) }
+      minutes.push(Counted { allowance, demurrage: hatches - allowance, left, remark })
+      left -= allowance
+    }
+
+    minutes.grow_to(stay.sailed(), Counted {
+      allowance: 0,
+      demurrage: 0,
+      left,
+      remark: "cargo completed",
+    })
+
+    by_stay.push(minutes)
+  }
+
+  by_stay
+}
+
+fn Voyage.is_under_notice(self, stay: Stay, now: Int) -> Bool {
+  now < stay.tendered.total() + stay.notice.total()
+    and not (@work_ends_notice and now >= stay.started.total())
+}
+
+// Lists each thing that's going on, with its name and its hatches, in the statement's order.
+fn Voyage.going_on(self, stay: Stay, date: time.Date, now: Int) -> List<(Cause, Text, List<Int>)> {
+  var found = List<(Cause, Text, List<Int>)>()
+  if @is_under_notice(stay, now) {
+    found.push(
+      (:notice, if now < stay.tendered.total() { "awaiting notice" } else { "notice period" }, [])
+    )
+  }
+
+  if holiday(stay.harbour, date.month, date.day) is some(name) { found.push((:holiday, name, [])) }
+  if date.weekday() == 7 { found.push((:sunday, "Sunday", [])) }
+  for stop in stay.stops.filter(it => it.from() <= now < it.to()).sorted_by(it => it.to()) {
+    named = stop.named(@hatches)
+    place = match named.size {
+      0 => ""
+      1 => " at hatch "
+      else => " at hatches "
+    }
+
+    found.push((stop.cause, "{stop.cause.name}{place}{spaced(named)}", named))
+  }
+
+  found
+}
+
+fn Voyage.new_minute(self, stay: Stay, date: time.Date, now: Int, left: Int) -> (Int, Text) {
+  var idle = Set<Int>(), is_ship_idle = false, names = List<Text>()
+  for (cause, name, hatches) in @going_on(stay, date, now) {
+    if @excepts(cause, left) {
+      names.push(name)
+      if hatches.is_empty() { is_ship_idle = true } else { idle.extend(hatches) }
+    } else {
+      names.push("{name} (not excepted)")
+    }
+  }
+
+  working = if is_ship_idle { 0 } else { @hatches - idle.size }
+  var remark = if names.is_empty() { "time counts" } else { names.join(" + ") }
+  if working != 0 and working != @hatches { remark.add(": {working}/{@hatches} counts") }
+  (working, remark)
+}
