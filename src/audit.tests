@@ -92,3 +92,86 @@ pub fn check_statement(printed: Str, title: Str, voyage: Voyage, counted: [List<
 
   expect tables[counted.size] == [["Demurrage due: USD {dollars(bill(voyage, counted))}"]]
 }
+
+pub fn check_heading(printed: Str, voyage: Voyage) {
+  noun = if voyage.hatches == 1 { "hatch" } else { "hatches" }
+  expect printed.lines()[0]
+    == "Test: {voyage.hatches} {noun}, demurrage USD {dollars(voyage.cents_a_day())} a day"
+  expect printed.lines()[1] == match voyage.sharing {
+    :separate => "Each port has only its own allowance."
+    :carry_forward => "Time that a port leaves unused passes to the next."
+    :reversible => "The ports' allowances are added together, and used in order."
+  }
+}
+
+// One minute by the new counter, less the same minute by the old.
+data Difference { allowance: Int, demurrage: Int, remarks: Text }
+
+fn Difference.is_nil(self) -> Bool { @allowance == 0 and @demurrage == 0 }
+
+fn difference(by_old: Counted, by_new: Counted) -> Difference {
+  Difference {
+    allowance: by_new.allowance - by_old.allowance,
+    demurrage: by_new.demurrage - by_old.demurrage,
+    remarks: [by_old, by_new]
+      .map(it => "{if it.left == 0 { "on demurrage, " } else { "" }}{it.remark}")
+      .join(" | "),
+  }
+}
+
+pub fn check_disagreements(
+  printed: Str,
+  voyage: Voyage,
+  by_old: [List<Counted>],
+  by_new: [List<Counted>],
+) {
+  tables = tables_after(printed, "DISAGREEMENTS (new less old)")
+  expect tables.size == voyage.stays.size + 2  // with the explanation and the bills
+
+  var cost = 0
+  for at in 0..voyage.stays.size {
+    minutes = List.filled_by(by_new[at].size, now => difference(by_old[at][now], by_new[at][now]))
+    cost += checked_cost(tables[at + 1], voyage, at, minutes)
+  }
+
+  (old_bill, new_bill) = (bill(voyage, by_old), bill(voyage, by_new))
+  var bills: List<(Text, Int)> = [("Old counter's bill", old_bill), ("Cost of disagreements", cost)]
+  if old_bill + cost != new_bill { bills.push(("Rounding", new_bill - old_bill - cost)) }
+  bills.push(("New counter's bill", new_bill))
+  expect tables[tables.size - 1].map(row => row.join(": "))
+    == bills.map(((label, amount)) => "{label}: USD {dollars(amount)}")
+}
+
+// Checks one port's disagreements, and returns their cost in cents.
+fn checked_cost(rows: [List<Text>], voyage: Voyage, at: Int, minutes: [Difference]) -> Int {
+  expect rows[0] == [heading(voyage, at)]
+  if minutes.all(it => it.is_nil()) {
+    expect rows[1..] == [["The counters agree."]]
+    return 0
+  }
+
+  expect rows[1]
+    == ["From", "To", "Allowance", "Worth", "Demurrage", "Cost", "Old counter | new counter"]
+  var cost = 0, done = 0
+  for row in rows[2..] {
+    from = minute_of(voyage, at, row[0], done, minutes.size)
+    to = minute_of(voyage, at, row[1], from + 1, minutes.size)
+    expect minutes[done..from].all(it => it.is_nil())
+    expect not minutes[from].is_nil() and minutes[from..to].all(it => it == minutes[from])
+
+    allowance = minutes[from..to].sum(it => it.allowance)
+    demurrage = minutes[from..to].sum(it => it.demurrage)
+    expect row[2..] == [
+      duration(voyage, allowance),
+      dollars(cents(voyage, allowance)),
+      duration(voyage, demurrage),
+      dollars(cents(voyage, demurrage)),
+      minutes[from].remarks,
+    ]
+    cost += cents(voyage, demurrage)
+    done = to
+  }
+
+  expect minutes[done..].all(it => it.is_nil())
+  cost
+}

@@ -344,7 +344,11 @@ fn check_against_model(drawn: model.Voyage) {
     outcome = run_command("terms events")
     expect outcome.stderr == "" and outcome.exit_code == 0
 
-    audit.check_statement(outcome.stdout, "NEW COUNTER", drawn, drawn.by_new())
+    (by_old, by_new) = (drawn.by_old(), drawn.by_new())
+    audit.check_heading(outcome.stdout, drawn)
+    audit.check_statement(outcome.stdout, "OLD COUNTER", drawn, by_old)
+    audit.check_statement(outcome.stdout, "NEW COUNTER", drawn, by_new)
+    audit.check_disagreements(outcome.stdout, drawn, by_old, by_new)
   })
 }
 

@@ -200,6 +200,11 @@ pub fn Voyage.by_new(self) -> List<List<Counted>> {
   @count((stay, date, now, left) => @new_minute(stay, date, now, left))
 }
 
+// The same, with the old counter's two faults.
+pub fn Voyage.by_old(self) -> List<List<Counted>> {
+  @count((stay, date, now, left) => @old_minute(stay, date, now, left))
+}
+
 // `judge` says how many hatches count so many minutes after arrival, and why.
 fn Voyage.count(self, judge: fn(Stay, time.Date, Int, Int) -> (Int, Text)) -> List<List<Counted>> {
   var by_stay = List<List<Counted>>(), left = 0
@@ -275,4 +280,45 @@ fn Voyage.new_minute(self, stay: Stay, date: time.Date, now: Int, left: Int) -> 
   var remark = if names.is_empty() { "time counts" } else { names.join(" + ") }
   if working != 0 and working != @hatches { remark.add(": {working}/{@hatches} counts") }
   (working, remark)
+}
+
+// The old counter only knows of a stoppage if the log's latest word on stoppages was its beginning.
+fn Stay.remembered(self, now: Int) -> Stop? {
+  var latest = 0, found: Stop? = none
+  for stop in @stops {
+    if latest <= stop.from() <= now {
+      latest = stop.from()
+      found = stop
+    }
+
+    if latest <= stop.to() <= now {
+      latest = stop.to()
+      found = none
+    }
+  }
+
+  found
+}
+
+fn Voyage.old_minute(self, stay: Stay, date: time.Date, now: Int, left: Int) -> (Int, Text) {
+  if @is_under_notice(stay, now) and @excepts(:notice, left) { return (0, "notice") }
+
+  var working: Int = @hatches, names = List<Text>()
+  if holiday(stay.harbour, date.month, date.day) is some(name) and @excepts(:holiday, left) {
+    working = 0
+    names.push(name)
+  } else if date.weekday() == 7 and @excepts(:sunday, left) {
+    working = 0
+    names.push("Sunday")
+  }
+
+  if stay.remembered(now) is some(stop) and @excepts(stop.cause, left) {
+    idle = if stop.hatches.is_empty() { @hatches } else { stop.named(@hatches).size }
+    working -= idle  // even on a day off
+    names.push(
+      if idle == @hatches { "{stop.cause.name}" } else { "{idle}/{@hatches} {stop.cause.name}" }
+    )
+  }
+
+  (working, if names.is_empty() { "time counts" } else { "less {names.join(", less ")}" })
 }
