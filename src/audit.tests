@@ -9,7 +9,17 @@ fn tables_after(printed: Str, title: Str) -> List<List<List<Text>>> {
 }
 
 fn cells(line: Str) -> List<Text> {
-  line.split_text("  ").filter(cell => not cell.is_blank()).map(cell => "{cell.trim()}")
+  line.split_text("  ")
+    .filter(cell => not cell.is_blank())
+    .map(cell => with_names_sorted(cell.trim()))
+}
+
+// A remark may name its stoppages in any order, since the log doesn't say which of two alike ended.
+fn with_names_sorted(cell: Str) -> Text {
+  if not cell.contains(" + ") { return cell }
+  remark = cell.split_in(ascii_set("|,")).last() else cell
+  names = remark.cut(':').0.trim()
+  cell.replace(names, names.split_text(" + ").map(name => "{name}").sorted().join(" + "))
 }
 
 // Rounds halves away from zero.

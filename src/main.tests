@@ -356,3 +356,10 @@ test "every printed line matches a model that goes a minute at a time" (drawn: m
     with scenarios {
   check_against_model(drawn)
 }
+
+test "busy voyages match the model, in each season and from each port" with scenarios {
+  set_time_limit(120s)
+  check_against_model(
+    model.busy_voyage(each(model.Season.all), each(model.Harbour.all), each(model.Sharing.all))
+  )
+}

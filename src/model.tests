@@ -1,6 +1,7 @@
 // Generated voyages, and a model that counts them a minute at a time. It shares no code with the
 // program, and has its own clocks and calendar. Its minutes are counted from 2026 in UTC.
 import json
+import random
 import time
 
 pub table Harbour | title: Str | country: Str | time_zone: Str  | winter_offset: Int {
@@ -240,7 +241,7 @@ fn Voyage.is_under_notice(self, stay: Stay, now: Int) -> Bool {
     and not (@work_ends_notice and now >= stay.started.total())
 }
 
-// Lists each thing that's going on, with its name and its hatches, in the statement's order.
+// Lists each thing that's going on, with its name and its hatches.
 fn Voyage.going_on(self, stay: Stay, date: time.Date, now: Int) -> List<(Cause, Text, List<Int>)> {
   var found = List<(Cause, Text, List<Int>)>()
   if @is_under_notice(stay, now) {
@@ -251,7 +252,7 @@ fn Voyage.going_on(self, stay: Stay, date: time.Date, now: Int) -> List<(Cause, 
 
   if holiday(stay.harbour, date.month, date.day) is some(name) { found.push((:holiday, name, [])) }
   if date.weekday() == 7 { found.push((:sunday, "Sunday", [])) }
-  for stop in stay.stops.filter(it => it.from() <= now < it.to()).sorted_by(it => it.to()) {
+  for stop in stay.stops.filter(it => it.from() <= now < it.to()) {
     named = stop.named(@hatches)
     place = match named.size {
       0 => ""
@@ -277,7 +278,7 @@ fn Voyage.new_minute(self, stay: Stay, date: time.Date, now: Int, left: Int) -> 
   }
 
   working = if is_ship_idle { 0 } else { @hatches - idle.size }
-  var remark = if names.is_empty() { "time counts" } else { names.join(" + ") }
+  var remark = if names.is_empty() { "time counts" } else { names.sorted().join(" + ") }
   if working != 0 and working != @hatches { remark.add(": {working}/{@hatches} counts") }
   (working, remark)
 }
@@ -321,4 +322,44 @@ fn Voyage.old_minute(self, stay: Stay, date: time.Date, now: Int, left: Int) -> 
   }
 
   (working, if names.is_empty() { "time counts" } else { "less {names.join(", less ")}" })
+}
+
+// Generated values lean toward the small and the empty. This draws a crowded voyage, evenly.
+pub fn busy_voyage(season: Season, first: Harbour, sharing: Sharing) -> Voyage {
+  var rng = random.new(u64(Int(season) * 100 + Int(first) * 10 + Int(sharing)))
+  var scopes = [Scope.in_allowance; 6]
+  for edit scope in scopes { scope = Scope.all[rng.below(3)] }
+  Voyage {
+    season,
+    hatches: [1, 2, 3, 7, 8, 11, 100][rng.below(7)],
+    dollars_a_day: u16(rng.below(60_000)),
+    more_cents: u8(rng.below(100)),
+    scopes,
+    work_ends_notice: rng.below(2) == 0,
+    sharing,
+    stays: List.filled_by(3, at => busy_stay(Harbour.all[(Int(first) + at) % 4], edit rng)),
+  }
+}
+
+fn busy_stay(harbour: Harbour, edit rng: random.Rng) -> Stay {
+  Stay {
+    harbour,
+    allowed: under(37, edit rng),
+    notice: under(12, edit rng),
+    at_sea: under(12, edit rng),
+    tendered: under(12, edit rng),
+    started: under(24, edit rng),
+    early: under(37, edit rng),
+    lingers: under(3, edit rng),
+    stops: List.filled_by(6, _ => Stop {
+      cause: Cause.all[rng.below(4)],
+      hatches: List.filled_by(rng.below(4), _ => u8(rng.below(12))),
+      after: under(37, edit rng),
+      length: under(18, edit rng),
+    }),
+  }
+}
+
+fn under(hours: Int, edit rng: random.Rng) -> Length {
+  Length { hours: rng.below(hours), minutes: rng.below(60) }
 }
