@@ -173,6 +173,8 @@ class Counter:
         """Counts as far as the minute, or to midnight or the end of the notice or the allowance."""
         today = datetime.fromtimestamp(self.now * 60, self.port.zone).date()
         midnight = datetime.combine(today + timedelta(days=1), time(), self.port.zone)
+        if midnight.timestamp() <= self.now * 60:  # the clocks went back across it
+            midnight = midnight.replace(fold=1)
         end = min(minute, int(midnight.timestamp()) // 60)
         if self.notice_ends is not None and self.now < self.notice_ends:
             end = min(end, self.notice_ends)

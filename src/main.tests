@@ -130,6 +130,25 @@ test "both counters charge for all 25 hours of the day that the clocks go back" 
   })
 }
 
+test "the old counter doesn't hang or crash if the clocks go back across midnight" with scenarios {
+  // These went back from 00:01 to 23:01.
+  started = each("2009-10-31 23:30-03:30", "2009-11-01 08:00")
+  with_sample(() => {
+    printed = report_at_volos(
+      [("48:00", "0:00"), ("Europe/Athens", "America/St_Johns")],
+      [
+        "2009-10-31 23:30-03:30,arrived,",
+        "{started},notice tendered,",
+        "{started},work started,",
+        "2009-11-01 11:30,cargo completed,",
+        "2009-11-01 11:30,sailed,",
+      ],
+    )
+    expect amount(printed, "New counter's bill") == "9,000.00"
+    expect printed.contains("The counters agree.")
+  })
+}
+
 test "a cent that rounding leaves over is shown" with scenarios {
   with_sample(() => {
     // A hatch-minute costs 0.4 of a cent. The old counter charges for 9 of them, and the new for 8.
