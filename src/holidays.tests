@@ -147,6 +147,10 @@ test "a country or a year that isn't covered is refused, and not taken to have n
     message: "ValueError: no calendar for XX, only for CY, DE, GR, IT",
   }
 
+  expect listed("GR", "1999-12-31", "2000-01-01") fails glue.LibraryError {
+    message: "ValueError: no calendar for 1999, only for 2000 to 2099",
+  }
+
   expect listed("GR", "2099-12-31", "2100-01-01") fails glue.LibraryError {
     message: "ValueError: no calendar for 2100, only for 2000 to 2099",
   }

@@ -97,6 +97,11 @@ test "each day of a year runs from one local midnight to the next" {
   }
 }
 
+test "a zone's time is refused while it was some seconds off a whole minute" {
+  monrovia = PortClock.read("Africa/Monrovia") else panic("that's a zone")
+  expect monrovia.parse("1971-06-01 12:00") fails BadTime.too_early
+}
+
 test "a time that isn't exactly one minute is refused" {
   expect athens().parse("2026-03-29 03:30") fails BadTime.skipped
   expect athens().parse("2026-10-25 03:30") fails BadTime.repeated

@@ -89,3 +89,8 @@ test "the log has to have the terms' ports, in their order" {
   expect refusal("Ravenna,2026-04-18 12:30,sailed,\n", "")
     == "20: the log ends before the ship sails from Ravenna"
 }
+
+test "spaces around the cells are ignored" {
+  expect read_edited(":00,", ":00 , ").map(visit => visit.events)
+    == read(sample, terms.read(sample_terms)).map(visit => visit.events)
+}

@@ -25,4 +25,7 @@ test "an hour is shown as an hour, however many hatches there are" {
 test "a name can't add a line to the report" {
   forged = Terms { ..terms.read(sample_terms), vessel: "MV\nForged", currency: "US\nD" }
   expect heading(forged).lines().size == 2
+
+  port = terms.Port { ..forged.ports[0], name: "Volos\nForged" }
+  expect port_heading(Visit { port, times: Map.of_pairs([(:arrived, 0)]) }).lines().size == 1
 }

@@ -34,3 +34,34 @@ test "terms that are incomplete, misspelled or contradictory are refused" {
     == `has something in exceptions_on_demurrage that isn't in exceptions`
   expect refusal(`["breakdown"]`, `["notice"]`) == "accepted"
 }
+
+test "no term has a default" {
+  name = each(
+    "vessel",
+    "hatches",
+    "currency",
+    "demurrage_per_day",
+    "work_ends_notice",
+    "exceptions",
+    "exceptions_on_demurrage",
+  )
+  line =
+    sample.lines().first_where(it => it.contains("\"{name}\":")) else panic("not in the sample")
+  expect refusal(line, "") == "\"{name}\": is needed"
+}
+
+test "a port's terms have no defaults either" {
+  (name, field) = each(
+    ("name", `"name": "Volos",`),
+    ("country", `"country": "GR",`),
+    ("time_zone", `"time_zone": "Europe/Athens",`),
+    ("allowance", `"allowance": "48:00",`),
+    ("notice_period", `, "notice_period": "6:00"`),
+  )
+  expect refusal(field, "") == "\"ports[0].{name}\": is needed"
+}
+
+test "terms with no ports are refused" {
+  ports = sample.lines().filter(line => line.contains("time_zone")).join("\n")
+  expect refusal(ports, "") == "must list a port"
+}
