@@ -118,6 +118,7 @@ pub fn count(call: Call, rules: Rules, allowance: Int) -> Timesheet {
 
   var sheet = Timesheet.new(call.arrived), left = allowance
   while sheet.to < call.sailed {
+    // Each line so far took up the allowance where the one before it left off.
     invariant counts_down(sheet.lines, allowance)
     invariant left == if sheet.lines.last() is some(last) { left_after(last) } else { allowance }
     invariant left <= allowance and sheet.allowance_used == allowance - left

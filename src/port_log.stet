@@ -111,6 +111,7 @@ pub fn read(text: Str, terms: Terms) -> List<Visit> {
 
   var rows = csv.named_reader(text, ','), reading = Reading {}
   while rows.next() {
+    // What will hold of the whole log holds after each row, allowing for the unended stoppages.
     invariant reading.is_sound(terms)
 
     row = rows.decode<Row>(csv.RecordOptions { trim_cells: true })
