@@ -11,6 +11,9 @@ The spec leaves these open. Each is decided as below until the owner says otherw
   costs nothing until the allowance runs out, so its worth at the demurrage rate is shown beside it.
 - **Which way does unused time pass?** The terms choose: not at all, forward only, or both ways.
 - **Is time saved paid back (despatch)?** The spec speaks only of charging extra, so it isn't.
+- **Should the calendar follow changes in the law?** The spec says to keep it, so each country has
+  one list for all years. Italy is believed to have made 4 October a holiday again from 2026, and
+  that isn't listed. It first falls on a weekday in 2027, and can be logged as a local `holiday`.
 
 ## Rules that must always hold
 1. Every minute that my ship is in port is on the statement exactly once.

@@ -41,7 +41,25 @@ A stoppage is `rain`, `breakdown`, `strike` or a local `holiday`, followed by `b
 of its events name the same hatches, or none for the whole ship.
 
 ## What's proved
-Given each call's times and stoppages, the new counter follows these rules for every input:
+The proofs cover every input, but don't show that the command finishes, or that it never panics.
+
+**The log.** Given the events of a log that's accepted:
+- There's one call for each port in the terms, in their order, with the times that were logged.
+- In each minute, a hatch has as many stoppages of a kind as have begun and not ended.
+
+Turning the rows into events, and which logs are accepted, are only tested.
+
+**Notice and days off.** Given those calls:
+- Notice holds the whole ship from arrival until a full period after it's tendered. It ends sooner
+  only when the cargo is completed, or when work starts under `work_ends_notice`.
+- Meanwhile no allowance is used. Nothing is charged either, unless the allowance is gone and
+  `exceptions_on_demurrage` lacks `notice`.
+- The calendar is asked about each port's own country and dates, and its days follow that port's
+  clock. Apart from notice, a hatch has a stoppage just when the log or the calendar gives it one.
+
+What the calendar answers, and when a clock's days begin, are only tested.
+
+**The new counter.** Given each call's times and stoppages:
 - Every minute from arrival to sailing is on exactly one line of the statement.
 - Until the cargo is completed, a hatch counts in a minute exactly when no excepted stoppage holds
   it, however many overlap. After that, nothing counts.
@@ -50,17 +68,36 @@ Given each call's times and stoppages, the new counter follows these rules for e
 - Each port starts with exactly the allowance that `sharing` gives it, and the voyage never uses
   more than the contract grants.
 
-Given the two statements of a call:
-- The disagreements are exactly the intervals that they count differently. Their demurrage time
-  adds up to the difference between the statements.
-- An amount of time is priced at its share of the daily rate, to the nearest cent.
+**Disagreements and money.** Given the two counters' statements:
+- The disagreements are exactly the intervals that they count differently. At each port they add up
+  to the whole difference, in both allowance and demurrage.
+- An amount of time is priced at its share of the daily rate, to the nearest cent, with halves away
+  from zero. A bill is the sum of its ports' prices.
+- The old bill, the disagreements' costs and the rounding add up to the new bill. The rounding is at
+  most half a cent for each cost or port's total that wasn't a whole number of cents.
+- A length of time becomes hours, minutes and seconds to the nearest second, with any number of hatches.
+
+Putting those figures on the page, each in its row and column, is only tested.
+
+**The command.**
+- The new statement is printed from a count that was made before the old counter was asked anything.
+- If the old counter reports a failure or its statement is refused, no statement is printed and the
+  exit code is 4.
 
 ## What's checked on every run
-Nothing is proved of the Python. Its statement is refused unless it has each minute in port exactly once.
+Nothing is proved of the Python. Its statement is refused unless it has each minute in port exactly
+once. A value that's out of range, or a call that takes over a minute, ends the command with a panic
+(exit code 101).
 
 ## What's only tested
-Reading the terms and the log, local times, the calendar, turning notice periods and days off into
-stoppages, adding up the money, and printing. The final bill is compared with a simple model on
-generated voyages, and the two counters are tested to agree when no stoppages overlap.
+Besides what's named above: reading the terms, local times, the old counter's arithmetic, the other
+exit codes, and that the command hands each step's results to the next.
+
+- **Every printed time, figure and remark** is compared with a model that goes a minute at a time
+  (src/model.tests and src/audit.tests). Its voyages have up to three ports in the four countries, 1
+  to 100 hatches, odd minutes and cents, local holidays and both changes of the clocks.
+- **The calendar** is compared with each country's full list for 2026, and with Easter in every
+  year. Those lists catch a change, but haven't been checked against an official source.
+- **The two counters** agree when no stoppages overlap.
 
 A call's counting time grows with the square of its events. One with 40,000 takes several seconds.
