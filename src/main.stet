@@ -37,6 +37,7 @@ fn read_file(file: cli.File) -> Text {
 fn run(options: Options) {
   // No statement is printed unless the old counter has given all of its own.
   claim before io.write_stdout(_) { shadow.count returned _ }
+  claim never uses Stdout except [io.write_stdout]
 
   // The new statement is the one that was counted before the old counter was asked anything.
   claim before voyage.count(_, _, _) { shadow.count never called }
