@@ -1,8 +1,10 @@
 // These tests run the real main, with the real Python, on a simulated machine.
 import json
+import sim
 import server/scenarios { CommandResult, run_command, start_command, write_file }
 import ./audit
 import ./model
+import ./old_counter { Counter }
 import ./timesheet { Line, Pace }
 
 const sample_terms: Str = embed "../sample/terms.json"
@@ -59,6 +61,23 @@ test "if the old counter fails, no statement is printed and the exit code is 4" 
       4,
       "the old counter failed: its statement for Volos doesn't have each minute exactly once",
     )
+  })
+}
+
+// When Python's process is lost, the call that was waiting for it panics.
+type Crashing {}
+
+Crashing is OldCounter {
+  forward open, receive
+
+  fn lines(self, _counter: Counter) -> List<Line> { panic("the process ended") }
+}
+
+test "if the old counter crashes, no statement is printed and the exit code is 4"
+    with scenarios, OldCounter = Crashing {} {
+  sim.allow_panics(1)
+  with_sample(() => {
+    expect run_command("terms events") == failure(4, "the old counter failed: it crashed")
   })
 }
 
