@@ -1,11 +1,15 @@
 // These tests run the real main, with the real Python, on a simulated machine.
+import glue
 import json
 import sim
 import server/scenarios { CommandResult, run_command, start_command, write_file }
 import ./audit
+import ./counting { Rules }
 import ./model
-import ./old_counter { Counter }
+import ./old_counter { Counter, OldPort }
+import ./port_log { Event }
 import ./timesheet { Line, Pace }
+import ./voyage { Sharing }
 
 const sample_terms: Str = embed "../sample/terms.json"
 const sample_events: Str = embed "../sample/events.csv"
@@ -64,21 +68,55 @@ test "if the old counter fails, no statement is printed and the exit code is 4" 
   })
 }
 
-// When Python's process is lost, the call that was waiting for it panics.
-type Crashing {}
-
-Crashing is OldCounter {
-  forward open, receive
-
-  fn lines(self, _counter: Counter) -> List<Line> { panic("the process ended") }
+// When Python's process is lost, or its answer doesn't fit its type, the call panics.
+table Mishap | message: Str {
+  exception  | "MemoryError"
+  crash      | "it crashed"
 }
 
-test "if the old counter crashes, no statement is printed and the exit code is 4"
-    with scenarios, OldCounter = Crashing {} {
+type Request = open | receive(Event) | lines
+
+// The real old counter, but for one request.
+type Unreliable { mishap: Mishap, at: Request }
+
+fn Unreliable.attempt(self, request: Request) fails glue.LibraryError {
+  if request != @at { return }
+  if @mishap == :crash { panic("the process ended") }
+  fail glue.LibraryError { message: @mishap.message }
+}
+
+Unreliable is OldCounter {
+  fn open(self, ports: [OldPort], rules: Rules, sharing: Sharing, work_ends_notice: Bool) -> Counter
+      fails glue.LibraryError {
+    @attempt(:open)
+    OldCounter.open(ports, rules, sharing, work_ends_notice)
+  }
+
+  fn receive(self, edit counter: Counter, event: Event) fails glue.LibraryError {
+    @attempt(:receive(event))
+    counter.receive(event)
+  }
+
+  fn lines(self, counter: Counter) -> List<Line> fails glue.LibraryError {
+    @attempt(:lines)
+    counter.lines()
+  }
+}
+
+test "if the old counter crashes or fails at any call, nothing is printed and the exit code is 4"
+    with scenarios {
+  var requests: List<Request> = [:open, :lines]
+  for visit in port_log.read(sample_events, terms.read(sample_terms)) {
+    for event in visit.events { requests.push(:receive(event)) }
+  }
+
+  mishap = each(Mishap.all)
   sim.allow_panics(1)
-  with_sample(() => {
-    expect run_command("terms events") == failure(4, "the old counter failed: it crashed")
-  })
+  with OldCounter = Unreliable { mishap, at: each(requests) } {
+    with_sample(() => {
+      expect run_command("terms events") == failure(4, "the old counter failed: {mishap.message}")
+    })
+  }
 }
 
 fn new_statement(printed: Str) -> Str? {
