@@ -86,8 +86,8 @@ Putting those figures on the page, each in its row and column, is only tested.
 
 ## What's checked on every run
 Nothing is proved of the Python. Its statement is refused unless it has each minute in port exactly
-once. A value that's out of range, or a call that takes over a minute, ends the command with a panic
-(exit code 101).
+once, and so is a value that doesn't fit its type. That or a crash of the old counter exits with 4. A
+crash of the calendar ends the command with a panic (exit code 101). Neither has a time limit.
 
 ## What's only tested
 Besides what's named above: reading the terms, local times, the old counter's arithmetic, the other

@@ -1,5 +1,6 @@
 // Runs the old counter on a voyage. Nothing is proved of Python, so its statements are checked
 // here.
+import tasks
 import ./old_counter { Counter, OldPort }
 import ./port_log { Visit }
 import ./terms { Terms }
@@ -13,8 +14,19 @@ pub BrokenStatement is Shown {
   }
 }
 
+pub data Crashed {}
+
+pub Crashed is Shown {
+  fn text(self) -> Text { "it crashed" }
+}
+
 // Returns the old counter's statement for each visit.
 pub fn count(visits: [Visit], terms: Terms) -> List<Timesheet> {
+  // A call panics if Python's process is lost, or if its answer doesn't fit its type.
+  tasks.isolated(() => replay(visits, terms)) catch tasks.StopReport(_) { fail Crashed {} }
+}
+
+fn replay(visits: [Visit], terms: Terms) -> List<Timesheet> {
   ports = terms.ports.map(port => OldPort {
     country: port.country,
     tzif: port.time_zone.tzif(),
