@@ -206,6 +206,15 @@ test "the old counter doesn't hang or crash if the clocks go back across midnigh
   })
 }
 
+test "a sailing on the last day that a log can name is counted" with scenarios {
+  with_sample(() => {
+    write_file("events", sample_events.replace("2026-04-18 12:30", "9999-12-31 12:30"))
+    outcome = run_command("terms events")
+    expect outcome.stderr == "" and outcome.exit_code == 0
+    expect amount(outcome.stdout, "Old counter's bill") == "25,050.00"
+  })
+}
+
 test "a cent that rounding leaves over is shown" with scenarios {
   with_sample(() => {
     // A hatch-minute costs 0.4 of a cent. The old counter charges for 9 of them, and the new for 8.
