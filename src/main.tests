@@ -215,6 +215,20 @@ test "a sailing on the last day that a log can name is counted" with scenarios {
   })
 }
 
+type LaterYear = Int where 2027 <= it <= 9999
+
+// This also goes over its time limit if a counter's work grows with the wait.
+test "however long the ship waits after her cargo, the bills and the costs are the same" (
+  year: LaterYear,
+) with scenarios {
+  with_sample(() => {
+    write_file("events", sample_events.replace("2026-04-18 12:30", "{year}-12-31 23:59"))
+    outcome = run_command("terms events")
+    expect outcome.stderr == "" and outcome.exit_code == 0
+    expect outcome.stdout.cut_text("DISAGREEMENTS").1 == sample_report.cut_text("DISAGREEMENTS").1
+  })
+}
+
 test "a cent that rounding leaves over is shown" with scenarios {
   with_sample(() => {
     // A hatch-minute costs 0.4 of a cent. The old counter charges for 9 of them, and the new for 8.
