@@ -171,6 +171,11 @@ class Counter:
 
     def _count_toward(self, minute):
         """Counts as far as the minute, or to midnight or the end of the notice or the allowance."""
+        if self.is_completed:  # the clock has stopped for good, so midnights don't matter
+            self._record(Row(self.now, minute, 0, 0, self.left, "cargo completed"))
+            self.now = minute
+            return
+
         today = datetime.fromtimestamp(self.now * 60, self.port.zone).date()
         midnight = datetime.combine(today + timedelta(days=1), time(), self.port.zone)
         if midnight.timestamp() <= self.now * 60:  # the clocks went back across it
@@ -190,8 +195,6 @@ class Counter:
 
     def _hatches_counting(self, today):
         exceptions = self.exceptions if self.left > 0 else self.exceptions_on_demurrage
-        if self.is_completed:
-            return 0, "cargo completed"
         if "notice" in exceptions and (self.notice_ends is None or self.now < self.notice_ends):
             return 0, "notice"
 

@@ -57,7 +57,6 @@ test "a wrong command line exits with 2" with scenarios {
   })
 }
 
-// test/run.sh has the real old counter fail, which takes it several seconds.
 test "if the old counter fails, no statement is printed and the exit code is 4" with scenarios {
   OldCounter.lines.answer_next([])
   with_sample(() => {
