@@ -51,6 +51,11 @@ test "an event that can't be understood is refused" {
   expect refusal("sailed,", "sailed,1") == "12: only a stoppage can name hatches"
 }
 
+test "a time that has lost a digit is refused" {
+  expect refusal("18 10:00", each("18 10:3", "18 1:00"))
+    == "20: a time must look like 2026-04-09 14:30"
+}
+
 test "events out of order are refused" {
   expect refusal("08 13:00", "08 07:59") == "4: this is earlier than the event before it"
   expect refusal("15 05:00", "11 13:59") == "13: this is earlier than the event before it"
