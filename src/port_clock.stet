@@ -111,3 +111,14 @@ test "a time that isn't exactly one minute is refused" {
     each("", "2026-04-09", "2026-02-30 10:00", "2026-04-09 10:00:30")
   ) fails BadTime.malformed
 }
+
+// From 2000 to 2099.
+type Counted = Minute where 15_778_080 <= it < 68_374_080
+
+test "a time that has lost a character is never read as another time" (minute: Counted) {
+  written = athens().time_zone.format(each("%F %R", "%F %R%:z"), moment(minute))
+  for lost in 0..written.size {
+    read = athens().parse(written[..lost] + written[lost + 1..]) catch _ { continue }
+    expect read == minute
+  }
+}
