@@ -36,7 +36,8 @@ for a wrong argument or a file that can't be read, 3 if output was lost, and 4 i
 The calendar has the national holidays of CY, DE, GR and IT, from 2000 to 2099.
 
 **The log** is CSV in order of time, as in [sample/events.csv](sample/events.csv). Times are local to
-the port. Each call has `arrived`, `notice tendered`, `work started`, `cargo completed` and `sailed`.
+the port, and have every digit, as in `2026-04-08 06:00`. Each call has `arrived`, `notice tendered`,
+`work started`, `cargo completed` and `sailed`.
 A stoppage is `rain`, `breakdown`, `strike` or a local `holiday`, followed by `began` or `ended`. Both
 of its events name the same hatches, or none for the whole ship.
 

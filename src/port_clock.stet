@@ -34,8 +34,16 @@ fn whole_minute(at: Moment) -> Minute? {
   Minute.of(at.seconds() / 60)
 }
 
+// zone.parse lets a number be short, so it would read a mistyped 14:3 as 14:03.
+fn has_every_digit(text: Str) -> Bool {
+  shape = text.bytes.map(byte => if byte.is_digit() { '0' } else { byte })
+  shape.starts_with("0000-00-00 00:00")
+}
+
 // Reads a local time, or a time with its own offset from UTC.
 pub fn PortClock.parse(self, text: Str) -> Minute {
+  if not has_every_digit(text) { fail BadTime.malformed }
+
   parsed = zone.parse("%Y-%m-%d %H:%M", text)
     else zone.parse("%Y-%m-%d %H:%M%z", text)
     else fail BadTime.malformed
