@@ -22,6 +22,10 @@ test "an hour is shown as an hour, however many hatches there are" {
   for hatches in 1..=100 { expect span_with(hatches, 60 * hatches) == "1:00:00" }
 }
 
+test "the pool of 360,000 ports that are each allowed the longest period is shown" {
+  expect span_with(100, 360_000 * (1 << 32) * 100) == "25769803776000:00:00"
+}
+
 test "a name can't add a line to the report" {
   forged = Terms { ..terms.read(sample_terms), vessel: "MV\nForged", currency: "US\nD" }
   expect heading(forged).lines().size == 2
