@@ -125,6 +125,7 @@ fn span(hatch_minutes: Int, terms: Terms) -> Text {
 
 // Returns the hours, minutes and seconds, without a sign.
 fn ship_time(hatch_minutes: Int, terms: Terms) -> (Int, Int, Int) {
+  claim never panics
   claim result.0 >= 0 and 0 <= result.1 < 60 and 0 <= result.2 < 60
 
   // It's within half a second of the exact time, however many hatches there are.
