@@ -132,8 +132,10 @@ fn ship_time(hatch_minutes: Int, terms: Terms) -> (Int, Int, Int) {
   spec shown = result.0 * 3600 + result.1 * 60 + result.2
   claim 2 * (shown * terms.hatches - hatch_minutes.abs() * 60).abs() <= terms.hatches
 
-  seconds = (hatch_minutes.abs() * 60 + terms.hatches / 2) / terms.hatches
-  (seconds / 3600, seconds / 60 % 60, seconds % 60)
+  // The hours come off first, since the whole length in seconds may not fit in an Int.
+  hour = 60 * terms.hatches
+  seconds = ((hatch_minutes % hour).abs() * 60 + terms.hatches / 2) / terms.hatches
+  ((hatch_minutes / hour).abs(), seconds / 60, seconds % 60)
 }
 
 fn money(amount: Money, terms: Terms) -> Text {
