@@ -1,7 +1,7 @@
 // Runs the old counter on a voyage. Nothing is proved of Python, so its statements are checked
 // here.
 import tasks
-import ./old_counter { Counter, OldPort }
+import ./old_counter { Counter, OldCounter, OldPort }
 import ./port_log { Visit }
 import ./terms { Terms }
 import ./timesheet { Line, Minute, Timesheet }
@@ -20,8 +20,22 @@ pub Crashed is Shown {
   fn text(self) -> Text { "it crashed" }
 }
 
+// Says that each visit has a timesheet, which runs from arrival to sailing.
+spec fn has_each_minute(sheets: [Timesheet], visits: [Visit]) -> Bool {
+  sheets.size == visits.size and every at, visit in visits {
+    visit.times.get(:arrived) == sheets[at].from and visit.times.get(:sailed) == sheets[at].to
+  }
+}
+
 // Returns the old counter's statement for each visit.
 pub fn count(visits: [Visit], terms: Terms) -> List<Timesheet> {
+  claim if succeeds { has_each_minute(result, visits) }
+
+  // No failure of the old counter is passed over.
+  claim if OldCounter.open failed _ or OldCounter.receive failed _ or OldCounter.lines failed _ {
+    fails
+  }
+
   // A call panics if Python's process is lost, or if its answer doesn't fit its type.
   tasks.isolated(() => replay(visits, terms)) catch tasks.StopReport(_) { fail Crashed {} }
 }
@@ -46,8 +60,16 @@ fn replay(visits: [Visit], terms: Terms) -> List<Timesheet> {
   sheets
 }
 
+// Where the next line has to start, after `count` of them.
+spec fn reached(lines: [Line], from: Minute, count: Int) -> Int {
+  if count == 0 { from } else { lines[count - 1].to }
+}
+
 // Returns none unless the lines run from `from` to `to` with no gap and no overlap.
 fn checked(lines: [Line], from: Minute, to: Minute) -> Timesheet? {
+  claim (result is not none)
+    == (reached(lines, from, lines.size) == to
+      and every at, line in lines { line.from == reached(lines, from, at) })
   claim if result is some(sheet) {
     sheet.from == from and sheet.to == to and sheet.lines == lines
   }
