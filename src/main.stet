@@ -42,7 +42,22 @@ fn run(options: Options) {
   // The new statement is the one that was counted before the old counter was asked anything.
   claim before voyage.count(_, _, _) { shadow.count never called }
   claim before report.statement(title, _, _, sheets) {
-    title == "OLD COUNTER" or any voyage.count(_, _, _) returned counted { sheets == counted }
+    if title == "OLD COUNTER" {
+      any shadow.count(_, _) returned counted { sheets == counted }
+    } else {
+      any voyage.count(_, _, _) returned counted { sheets == counted }
+    }
+  }
+
+  // The bills at the foot of the report come from those same two counts, the right way round.
+  claim before report.disagreements(_, _, by_old, by_new) {
+    any shadow.count(_, _) returned counted { by_old == counted }
+      and any voyage.count(_, _, _) returned counted { by_new == counted }
+  }
+
+  // The exceptions and the sharing are those of the terms that were read.
+  claim before voyage.count(_, rules, sharing) {
+    any terms.read(_) returned read { rules == read.rules() and sharing == read.sharing }
   }
 
   claim never uses OldCounter except [shadow.count]
