@@ -78,12 +78,16 @@ CALENDARS = {
 }
 
 
+class NoCalendar(ValueError):
+    """The calendar doesn't cover that country or year."""
+
+
 def holiday_on(country, day):
     """Returns the name of the holiday on that day, or None."""
     if country not in CALENDARS:
-        raise ValueError(f"no calendar for {country}, only for {', '.join(CALENDARS)}")
+        raise NoCalendar(f"no calendar for {country}, only for {', '.join(CALENDARS)}")
     if not FIRST_YEAR <= day.year <= LAST_YEAR:
-        raise ValueError(f"no calendar for {day.year}, only for {FIRST_YEAR} to {LAST_YEAR}")
+        raise NoCalendar(f"no calendar for {day.year}, only for {FIRST_YEAR} to {LAST_YEAR}")
 
     easter, fixed, movable = CALENDARS[country]
     return movable.get((day - easter(day.year)).days) or fixed.get((day.month, day.day))

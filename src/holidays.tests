@@ -143,15 +143,15 @@ test "a range can cross the new year" {
 }
 
 test "a country or a year that isn't covered is refused, and not taken to have no holidays" {
-  expect listed("XX", "2026-01-01", "2026-01-01") fails glue.LibraryError {
-    message: "ValueError: no calendar for XX, only for CY, DE, GR, IT",
+  expect listed("XX", "2026-01-01", "2026-01-01") fails NotCovered {
+    reason: "no calendar for XX, only for CY, DE, GR, IT",
   }
 
-  expect listed("GR", "1999-12-31", "2000-01-01") fails glue.LibraryError {
-    message: "ValueError: no calendar for 1999, only for 2000 to 2099",
+  expect listed("GR", "1999-12-31", "2000-01-01") fails NotCovered {
+    reason: "no calendar for 1999, only for 2000 to 2099",
   }
 
-  expect listed("GR", "2099-12-31", "2100-01-01") fails glue.LibraryError {
-    message: "ValueError: no calendar for 2100, only for 2000 to 2099",
+  expect listed("GR", "2099-12-31", "2100-01-01") fails NotCovered {
+    reason: "no calendar for 2100, only for 2000 to 2099",
   }
 }

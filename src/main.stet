@@ -73,7 +73,7 @@ fn run(options: Options) {
   }
 
   legs = visits.map(visit => calls.leg(visit, contract) catch e {
-    fail Failure { trouble: :refused, message: "the calendar for {visit.port.name}: {e}" }
+    fail Failure { trouble: :refused, message: "the calendar for {visit.port.name}: {e.reason}" }
   })
 
   new_sheets = voyage.count(legs, contract.rules(), contract.sharing)

@@ -41,10 +41,8 @@ test "bad input prints no statement, and says where it's wrong" with scenarios {
     expect run_command("terms bad") == failure(1, "bad: line 6: 'fog' isn't an event")
 
     write_file("bad", sample_terms.replace(`"IT"`, `"FR"`))
-    expect run_command("bad events") == failure(
-      1,
-      "the calendar for Ravenna: ValueError: no calendar for FR, only for CY, DE, GR, IT",
-    )
+    expect run_command("bad events")
+      == failure(1, "the calendar for Ravenna: no calendar for FR, only for CY, DE, GR, IT")
   })
 }
 
