@@ -33,7 +33,8 @@ for a wrong argument or a file that can't be read, 3 if output was lost, and 4 i
 | `sharing` | `separate`, `carry_forward` (unused time goes to the next port), or `reversible` (one pool). |
 | `ports` | In order of calling: `name`, `country`, `time_zone`, `allowance` and `notice_period`. |
 
-The calendar has the national holidays of CY, DE, GR and IT, from 2000 to 2099.
+The calendar has the national holidays of CY, DE, GR and IT, from 2000 to 2099, with one list for all
+years. Log any other as a local `holiday`.
 
 **The log** is CSV in order of time, as in [sample/events.csv](sample/events.csv). Times are local to
 the port, and have every digit, as in `2026-04-08 06:00`. Each call has `arrived`, `notice tendered`,
@@ -81,18 +82,21 @@ What the calendar answers, and when a clock's days begin, are only tested.
 Putting those figures on the page, each in its row and column, is only tested.
 
 **The command.**
-- The new statement is printed from a count that was made before the old counter was asked anything.
+- The new count has the terms' own exceptions and sharing, and is made before the old counter is
+  asked anything. The new statement and the new side of the disagreements are laid out from it.
+- The old counter's statement for a port is accepted just when it has each minute from arrival to
+  sailing exactly once, in order.
 - If the old counter reports a failure or its statement is refused, no statement is printed and the
-  exit code is 4.
+  exit code is 4. That a crash of its process does the same is only tested.
 
 ## What's checked on every run
 Nothing is proved of the Python. Its statement is refused unless it has each minute in port exactly
-once, and so is a value that doesn't fit its type. That or a crash of the old counter exits with 4. A
-crash of the calendar ends the command with a panic (exit code 101). Neither has a time limit.
+once, and so is a value that doesn't fit its type. A crash of the calendar ends the command with a
+panic (exit code 101). Neither the calendar nor the old counter has a time limit.
 
 ## What's only tested
 Besides what's named above: reading the terms, local times, the old counter's arithmetic, the other
-exit codes, and that the command hands each step's results to the next.
+exit codes, and that the command hands the log's calls to both counters.
 
 - **Every printed time, figure and remark** is compared with a model that goes a minute at a time
   (src/model.tests and src/audit.tests). Its voyages have up to three ports in the four countries, 1
@@ -101,4 +105,6 @@ exit codes, and that the command hands each step's results to the next.
   year. Those lists catch a change, but haven't been checked against an official source.
 - **The two counters** agree when no stoppages overlap.
 
-A call's counting time grows with the square of its events. One with 40,000 takes several seconds.
+A call's counting time grows with the square of its events. One with 40,000 takes several seconds,
+and one with 80,000 half a minute. Each line names every stoppage that's going on, so the report grows
+with the square of the number that overlap.
