@@ -22,6 +22,7 @@ pub fn PortClock.tzif(self) -> List<u8> {
 pub table BadTime | message: Str {
   malformed       | "a time must look like 2026-04-09 14:30"
   too_early       | "that time is too long ago"
+  too_late        | "that time is too far ahead"
   skipped         | "the port's clocks skipped that time"
   repeated        | "the port's clocks showed that time twice, so add its offset, as in 03:30+02:00"
 }
@@ -129,4 +130,12 @@ test "a time that has lost a character is never read as another time" (minute: C
     read = athens().parse(written[..lost] + written[lost + 1..]) catch _ { continue }
     expect read == minute
   }
+}
+
+test "a time is refused if its offset takes the port's clock past the year 9999" {
+  clock = PortClock.read(each("Europe/Athens", "America/St_Johns")) else panic("that's a zone")
+  expect clock.show(clock.parse("9999-12-31 23:58")) == "Fri 31 Dec 23:58"
+
+  late = each("9999-12-31 23:59-12:00", "9999-12-31 23:00-05:00")
+  expect clock.parse(late) fails BadTime.too_late
 }
