@@ -134,8 +134,16 @@ test "a time that has lost a character is never read as another time" (minute: C
 
 test "a time is refused if its offset takes the port's clock past the year 9999" {
   clock = PortClock.read(each("Europe/Athens", "America/St_Johns")) else panic("that's a zone")
-  expect clock.show(clock.parse("9999-12-31 23:58")) == "Fri 31 Dec 23:58"
+  expect clock.show(clock.parse("9999-12-31 20:29")) == "Fri 31 Dec 20:29"
 
   late = each("9999-12-31 23:59-12:00", "9999-12-31 23:00-05:00")
   expect clock.parse(late) fails BadTime.too_late
+}
+
+test "a time on the last day is refused, or is shown as the moment that it was" {
+  clock = PortClock.read(each("Europe/Athens", "America/St_Johns")) else panic("that's a zone")
+  written = "9999-12-31 {each(0..24).zero_pad(2)}:58{each("", "Z", "-12:00", "+14:00")}"
+  minute = clock.parse(written) catch :too_late { return }
+  [_, day, _, shown] = clock.show(minute).words().list() else panic("a time has four words")
+  expect clock.parse("9999-12-{day} {shown}") == minute
 }
