@@ -54,7 +54,11 @@ pub fn PortClock.parse(self, text: Str) -> Minute {
     :skipped(_, _) => fail BadTime.skipped
   }
 
-  whole_minute(at) else fail BadTime.too_early
+  minute = whole_minute(at) else fail BadTime.too_early
+
+  // The zone library's clocks stop at the end of the year 9999, so a later time can't be shown.
+  if @time_zone.to_local(at) == @time_zone.to_local(at + 1s) { fail BadTime.too_late }
+  minute
 }
 
 // Adds the offset to a time that the clocks showed twice.
