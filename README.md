@@ -96,7 +96,7 @@ panic (exit code 101). Neither the calendar nor the old counter has a time limit
 
 ## What's only tested
 Besides what's named above: reading the terms, local times, the old counter's arithmetic, the other
-exit codes, and that the command hands the log's calls to both counters.
+exit codes, and the rest of how the command hands each step's results to the next.
 
 - **Every printed time, figure and remark** is compared with a model that goes a minute at a time
   (src/model.tests and src/audit.tests). Its voyages have up to three ports in the four countries, 1
