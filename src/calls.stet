@@ -1,11 +1,12 @@
-// Gathers all that can stop the clock in a call: the notice period, the calendar's days off and
-// the log's stoppages.
+// Gathers all that can stop the clock in a call: the notice period, the days off and the log's
+// stoppages.
 import ./counting { Call, Cause, Stoppage, is_right }
 import ./holidays { DayOff, Holidays }
 import ./port_log { Milestone, Visit }
 import ./terms { Port, Terms }
 import ./timesheet { Line, Minute }
 import ./voyage { Leg }
+import ./working_week { Span }
 
 // Says that one of these stoppages holds the hatch in that minute, for that cause.
 spec fn is_stopped(stoppages: [Stoppage], cause: Cause, hatch: Int, minute: Int) -> Bool {
@@ -29,12 +30,36 @@ spec fn is_under_notice(visit: Visit, work_ends_notice: Bool, minute: Int) -> Bo
     and not (work_ends_notice and has_reached(visit, :started, minute))
 }
 
-// Says that `minute` is in one of these days by the port's own clock, and that it's off for
-// `cause`.
-spec fn is_day_off(days: [DayOff], port: Port, cause: Cause, minute: Int) -> Bool {
+spec fn is_within(spans: [Span], minute: Int) -> Bool {
+  any span in spans { span.from <= minute < span.to }
+}
+
+spec fn is_holiday(days: [DayOff], port: Port, minute: Int) -> Bool {
   any day in days {
-    port.time_zone.day(day.date).0 <= minute < port.time_zone.day(day.date).1
-      and ((cause == :holiday and day.holiday is not none) or (cause == :sunday and day.is_sunday))
+    day.holiday is not none
+      and port.time_zone.day(day.date).0 <= minute < port.time_zone.day(day.date).1
+  }
+}
+
+spec fn is_sunday(days: [DayOff], port: Port, minute: Int) -> Bool {
+  any day in days {
+    day.is_sunday and port.time_zone.day(day.date).0 <= minute < port.time_zone.day(day.date).1
+  }
+}
+
+// Says that `minute` is off for `cause` by the port's own clock, given the calendar's days. At a
+// port with a weekend, `:sunday` means the weekend and nothing else.
+spec fn is_day_off(days: [DayOff], visit: Visit, cause: Cause, minute: Int) -> Bool {
+  port = visit.port
+  match cause {
+    :holiday => is_holiday(days, port, minute)
+    :sunday => if port.weekend is some(weekend) {
+      spans = weekend.between(port.time_zone, visit.time_of(:arrived), visit.time_of(:completed))
+      is_within(spans, minute)
+    } else {
+      is_sunday(days, port, minute)
+    }
+    else => false
   }
 }
 
@@ -74,14 +99,14 @@ pub fn leg(visit: Visit, terms: Terms) -> Leg {
       and last == visit.port.time_zone.date(visit.time_of(:completed))
   }
 
-  // Apart from notice, a hatch is stopped just when the log or the calendar says so.
+  // Apart from notice, a hatch is stopped just when the log, the calendar or the weekend says so.
   claim if succeeds {
     any Holidays.days_off(_, _, _) returned days {
       every cause: Cause, hatch: Int, minute: Int {
         if cause != :notice {
           is_stopped(result.call.stoppages, cause, hatch, minute)
             == (is_stopped(visit.stoppages, cause, hatch, minute)
-              or is_day_off(days, visit.port, cause, minute))
+              or is_day_off(days, visit, cause, minute))
         }
       }
     }
@@ -89,9 +114,7 @@ pub fn leg(visit: Visit, terms: Terms) -> Leg {
 
   arrived = visit.time_of(:arrived)
   completed = visit.time_of(:completed)
-  stoppages = notice(visit, terms.work_ends_notice)
-    + days_off(visit.port, arrived, completed)
-    + visit.stoppages
+  stoppages = notice(visit, terms.work_ends_notice) + days_off(visit) + visit.stoppages
   call = Call { arrived, completed, sailed: visit.time_of(:sailed), stoppages }
   Leg { call, allowed: visit.port.allowance.minutes }
 }
@@ -124,32 +147,33 @@ fn notice(visit: Visit, work_ends_notice: Bool) -> List<Stoppage> {
   ]
 }
 
-fn days_off(port: Port, first: Minute, last: Minute) -> List<Stoppage> {
-  claim if succeeds {
-    any Holidays.days_off(_, _, _) returned days {
-      every cause: Cause, hatch: Int, minute: Int {
-        is_stopped(result, cause, hatch, minute) == is_day_off(days, port, cause, minute)
-      }
-    }
-  }
-
+// Returns the holidays by date, and then the Sundays or weekends, which is their order in a remark.
+fn days_off(visit: Visit) -> List<Stoppage> {
+  port = visit.port
   clock = port.time_zone
+  (first, last) = (visit.time_of(:arrived), visit.time_of(:completed))
   listed = Holidays.days_off(port.country, clock.date(first), clock.date(last))
-  var stoppages = List<Stoppage>()
-  for at, day in listed {
-    invariant every cause: Cause, hatch: Int, minute: Int {
-      is_stopped(stoppages, cause, hatch, minute) == is_day_off(listed[..at], port, cause, minute)
-    }
-
-    (from, to) = clock.day(day.date)
-    if day.holiday is some(label) {
-      stoppages.push(Stoppage { cause: :holiday, from, to, label })
-    }
-
-    if day.is_sunday {
-      stoppages.push(Stoppage { cause: :sunday, from, to, label: "Sunday" })
-    }
+  weekly = if port.weekend is some(weekend) {
+    weekend.between(clock, first, last)
+      .map(span => Stoppage { cause: :sunday, from: span.from, to: span.to, label: "weekend" })
+  } else {
+    sundays(listed, port)
   }
 
-  stoppages
+  holidays(listed, port) + weekly
+}
+
+fn holidays(listed: [DayOff], port: Port) -> List<Stoppage> {
+  listed.filter_map(day => {
+    label = try day.holiday
+    (from, to) = port.time_zone.day(day.date)
+    Stoppage { cause: :holiday, from, to, label }
+  })
+}
+
+fn sundays(listed: [DayOff], port: Port) -> List<Stoppage> {
+  listed.filter(day => day.is_sunday).map(day => {
+    (from, to) = port.time_zone.day(day.date)
+    Stoppage { cause: :sunday, from, to, label: "Sunday" }
+  })
 }

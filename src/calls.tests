@@ -57,8 +57,8 @@ test "a later port's days off follow its own calendar and its own clock" {
       .filter(it => it.cause is :holiday | :sunday)
       .map(it => "{it.label}: {rome.show(it.from)} to {rome.show(it.to)}")
     == [
-      "Sunday: Sun 19 Apr 00:00 to Mon 20 Apr 00:00",
       "Liberation Day: Sat 25 Apr 00:00 to Sun 26 Apr 00:00",
+      "Sunday: Sun 19 Apr 00:00 to Mon 20 Apr 00:00",
       "Sunday: Sun 26 Apr 00:00 to Mon 27 Apr 00:00",
     ]
 }

@@ -30,6 +30,28 @@ test "the sample's report" with scenarios {
   })
 }
 
+// Each folder has the terms and the log of a voyage, and the report that the owner expects.
+const cases: [(Str, [u8])] = embed "../test/cases/"
+
+test "the owner's cases print their reports" with scenarios {
+  folder = each(cases.filter_map(((name, _)) => name.strip_suffix("/report.txt")))
+  scenarios.run(main, autostart: false, files: cases, () => {
+    outcome = run_command("{folder}/terms.json {folder}/events.csv")
+    expect outcome.exit_code == 0 and outcome.stderr == ""
+    expect outcome.stdout == scenarios.read_file("{folder}/report.txt")
+  })
+}
+
+test "a weekend whose ends are the same moment is refused by name" with scenarios {
+  with_sample(() => {
+    write_file("bad", sample_terms.replace(`"GR",`, `"GR", "weekend": "Sun 24:00 to Mon 00:00",`))
+    expect run_command("bad events") == failure(
+      1,
+      `bad: "ports[0].weekend": must be two different moments of the week, such as Fri 17:00 to Mon 08:00`,
+    )
+  })
+}
+
 test "bad input prints no statement, and says where it's wrong" with scenarios {
   with_sample(() => {
     expect run_command("terms nothing") == failure(2, `"nothing": no such file or folder`)
@@ -457,5 +479,12 @@ test "busy voyages match the model, in each season and from each port" with scen
   set_time_limit(120s)
   check_against_model(
     model.busy_voyage(each(model.Season.all), each(model.Harbour.all), each(model.Sharing.all))
+  )
+}
+
+test "busy voyages with working weeks match the model" with scenarios {
+  set_time_limit(120s)
+  check_against_model(
+    model.working_voyage(each(model.Season.all), each(model.Harbour.all), each(model.Sharing.all))
   )
 }

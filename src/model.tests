@@ -55,6 +55,12 @@ pub fn Harbour.date(self, minute: Int) -> time.Date {
   first_day.plus_days((minute + 60 * @offset(minute)) / 1440) else panic("not a date")
 }
 
+// The furthest that the clock's face has got by this minute, in minutes from 2026.
+fn Harbour.reading(self, minute: Int) -> Int {
+  face = minute + 60 * @offset(minute)
+  if minute < summer_ends { face } else { max(face, summer_ends - 1 + 60 * (@winter_offset + 1)) }
+}
+
 // Has the offset only in the hour that the clocks show twice.
 fn Harbour.clock(self, minute: Int) -> Text {
   shown = "{((minute / 60 + @offset(minute)) % 24).zero_pad(2)}:{(minute % 60).zero_pad(2)}"
@@ -86,6 +92,44 @@ pub data Stop { cause: Logged, hatches: Hatches, after: Length, length: Length }
 pub type Hatches = List<u8> where it.size <= 3
 pub type Stops = List<Stop> where it.size <= 6
 
+pub type HourOfDay = Int where 0 <= it <= 24
+pub data Time { hour: HourOfDay, minute: Minutes } where hour < 24 or minute == 0
+
+fn Time.total(self) -> Int { @hour * 60 + @minute }
+fn Time.show(self) -> Text { "{@hour.zero_pad(2)}:{@minute.zero_pad(2)}" }
+
+pub table Weekday | title: Str {
+  monday          | "Mon"
+  tuesday         | "Tue"
+  wednesday       | "Wed"
+  thursday        | "Thu"
+  friday          | "Fri"
+  saturday        | "Sat"
+  sunday          | "Sun"
+}
+
+pub data Weekly { day: Weekday, time: Time }
+
+// How long ago the clock last read this. 2026 began on a Thursday.
+fn Weekly.age(self, reading: Int) -> Int {
+  (reading - (Int(@day) - 3) * 1440 - @time.total()).floor_mod(7 * 1440)
+}
+
+fn Weekly.show(self) -> Text { "{@day.title} {@time.show()}" }
+
+pub data Weekend { from: Weekly, to: Weekly } where from.age(0) != to.age(0)
+
+pub data Week { weekend: Weekend? = none }
+
+fn Week.json(self) -> Text {
+  var text = ""
+  if @weekend is some(it) {
+    text.add(", \"weekend\": \"{it.from.show()} to {it.to.show()}\"")
+  }
+
+  text
+}
+
 pub data Stay {
   harbour: Harbour,
   allowed: Length,
@@ -96,6 +140,7 @@ pub data Stay {
   early: Length,     // how far short of 60 hours the cargo takes, so that most stays are long
   lingers: Length,   // after the last other event
   stops: Stops,
+  week: Week = Week {},
 }
 
 // When an exception applies.
@@ -153,7 +198,7 @@ pub fn Voyage.terms_json(self) -> Text {
   ports = @stays.map(stay => """
     \{"name": "{stay.harbour.title}", "country": "{stay.harbour.country}",
     "time_zone": "{stay.harbour.time_zone}",
-    "allowance": "{stay.allowed.show()}", "notice_period": "{stay.notice.show()}"}
+    "allowance": "{stay.allowed.show()}", "notice_period": "{stay.notice.show()}"{stay.week.json()}}
     """)
   """
     \{"vessel": "Test", "hatches": {@hatches}, "currency": "USD",
@@ -198,16 +243,18 @@ pub data Counted { allowance: Int, demurrage: Int, left: Int, remark: Text }
 
 // Returns each minute of each stay, as the new counter should count it.
 pub fn Voyage.by_new(self) -> List<List<Counted>> {
-  @count((stay, date, now, left) => @new_minute(stay, date, now, left))
+  @count((stay, arrival, now, left) => @new_minute(stay, arrival, now, left))
 }
 
-// The same, with the old counter's two faults.
+// The same, with the old counter's two faults, and with no working week.
 pub fn Voyage.by_old(self) -> List<List<Counted>> {
-  @count((stay, date, now, left) => @old_minute(stay, date, now, left))
+  @count(
+    (stay, arrival, now, left) => @old_minute(stay, stay.harbour.date(arrival + now), now, left)
+  )
 }
 
 // `judge` says how many hatches count so many minutes after arrival, and why.
-fn Voyage.count(self, judge: fn(Stay, time.Date, Int, Int) -> (Int, Text)) -> List<List<Counted>> {
+fn Voyage.count(self, judge: fn(Stay, Int, Int, Int) -> (Int, Text)) -> List<List<Counted>> {
   var by_stay = List<List<Counted>>(), left = 0
   if @sharing == :reversible { left = @stays.sum(stay => stay.allowed.total() * @hatches) }
   for at, stay in @stays {
@@ -217,7 +264,7 @@ fn Voyage.count(self, judge: fn(Stay, time.Date, Int, Int) -> (Int, Text)) -> Li
     arrival = @arrival(at)
     var minutes = List<Counted>()
     for now in 0..stay.completed() {
-      (hatches, remark) = judge(stay, stay.harbour.date(arrival + now), now, left)
+      (hatches, remark) = judge(stay, arrival, now, left)
       allowance = if left == 0 { 0 } else { min(hatches, left) }
       minutes.push(Counted { allowance, demurrage: hatches - allowance, left, remark })
       left -= allowance
@@ -241,8 +288,24 @@ fn Voyage.is_under_notice(self, stay: Stay, now: Int) -> Bool {
     and not (@work_ends_notice and now >= stay.started.total())
 }
 
+// Lists the calendar's holidays and the Sunday or weekend that this minute is in.
+fn Stay.days_off(self, minute: Int) -> List<(Cause, Text)> {
+  var found = List<(Cause, Text)>()
+  date = @harbour.date(minute)
+  reading = @harbour.reading(minute)
+  if holiday(@harbour, date.month, date.day) is some(name) { found.push((:holiday, name)) }
+
+  if @week.weekend is some(it) {
+    if it.from.age(reading) < it.to.age(reading) { found.push((:sunday, "weekend")) }
+  } else if date.weekday() == 7 {
+    found.push((:sunday, "Sunday"))
+  }
+
+  found
+}
+
 // Lists each thing that's going on, with its name and its hatches.
-fn Voyage.going_on(self, stay: Stay, date: time.Date, now: Int) -> List<(Cause, Text, List<Int>)> {
+fn Voyage.going_on(self, stay: Stay, arrival: Int, now: Int) -> List<(Cause, Text, List<Int>)> {
   var found = List<(Cause, Text, List<Int>)>()
   if @is_under_notice(stay, now) {
     found.push(
@@ -250,8 +313,7 @@ fn Voyage.going_on(self, stay: Stay, date: time.Date, now: Int) -> List<(Cause, 
     )
   }
 
-  if holiday(stay.harbour, date.month, date.day) is some(name) { found.push((:holiday, name, [])) }
-  if date.weekday() == 7 { found.push((:sunday, "Sunday", [])) }
+  for (cause, name) in stay.days_off(arrival + now) { found.push((cause, name, [])) }
   for stop in stay.stops.filter(it => it.from() <= now < it.to()) {
     named = stop.named(@hatches)
     place = match named.size {
@@ -266,9 +328,9 @@ fn Voyage.going_on(self, stay: Stay, date: time.Date, now: Int) -> List<(Cause, 
   found
 }
 
-fn Voyage.new_minute(self, stay: Stay, date: time.Date, now: Int, left: Int) -> (Int, Text) {
+fn Voyage.new_minute(self, stay: Stay, arrival: Int, now: Int, left: Int) -> (Int, Text) {
   var idle = Set<Int>(), is_ship_idle = false, names = List<Text>()
-  for (cause, name, hatches) in @going_on(stay, date, now) {
+  for (cause, name, hatches) in @going_on(stay, arrival, now) {
     if @excepts(cause, left) {
       names.push(name)
       if hatches.is_empty() { is_ship_idle = true } else { idle.extend(hatches) }
@@ -362,4 +424,25 @@ fn busy_stay(harbour: Harbour, edit rng: random.Rng) -> Stay {
 
 fn under(hours: Int, edit rng: random.Rng) -> Length {
   Length { hours: rng.below(hours), minutes: rng.below(60) }
+}
+
+// The same crowded voyage, with each term of the working week at most of its ports.
+pub fn working_voyage(season: Season, first: Harbour, sharing: Sharing) -> Voyage {
+  var voyage = busy_voyage(season, first, sharing)
+  var rng = random.new(u64(1000 + Int(season) * 100 + Int(first) * 10 + Int(sharing)))
+  for edit stay in voyage.stays {
+    from = Weekly { day: Weekday.all[3 + rng.below(4)], time: any_time(edit rng) }
+    to = Weekly { day: Weekday.all[(6 + rng.below(3)) % 7], time: any_time(edit rng) }
+    if is_likely(edit rng) and from.age(0) != to.age(0) { stay.week.weekend = Weekend { from, to } }
+  }
+
+  voyage
+}
+
+fn is_likely(edit rng: random.Rng) -> Bool { rng.below(3) > 0 }
+
+// Favours the hours in which the clocks change, and the end of the day.
+fn any_time(edit rng: random.Rng) -> Time {
+  hour = [2, 3, 24, rng.below(24), rng.below(24)][rng.below(5)]
+  Time { hour: HourOfDay(hour), minute: if hour == 24 { 0 } else { rng.below(60) } }
 }

@@ -82,6 +82,23 @@ fn PortClock.midnight(self, date: time.Date) -> Minute {
   whole_minute(@time_zone.start_of_day(date)) else panic("the calendar begins long after 1970")
 }
 
+// Returns the first minute in which the clock has reached or passed the time that's `minutes` from
+// 00:00 on `date`, by its face. That time may be on another date, and even before 1970.
+pub fn PortClock.reaches(self, date: time.Date, minutes: Int) -> Int {
+  shown = date.start_of_day() + 1m * minutes
+
+  // No clock is a day from UTC. From there, follow it through each change that comes in the way.
+  var since = shown - 24h
+  loop {
+    at = max(since, shown - 1s * @time_zone.offset_at(since).seconds)
+    if @time_zone.next_change(since) is some(change) and change <= at {
+      since = change
+    } else {
+      return at.seconds().ceil_div(60)
+    }
+  }
+}
+
 fn athens() -> PortClock { PortClock.read("Europe/Athens") else panic("that's a zone") }
 
 test "a local time reads back" {
@@ -107,6 +124,31 @@ test "each day of a year runs from one local midnight to the next" {
     expect start == midnight and clock.show(end).ends_with(" 00:00")
     expect clock.date(start) == date and clock.date(end - 1) == date
     midnight = end
+  }
+}
+
+test "a time is reached in the first minute that shows it or a later one" {
+  (name, day) = each(
+    ("Europe/Athens", "2027-03-28"),
+    ("Europe/Athens", "2027-10-31"),
+    ("Europe/Berlin", "2099-10-25"),
+    ("America/St_Johns", "2009-11-01"),     // back across midnight
+    ("America/Sao_Paulo", "2017-10-15"),    // forward from midnight
+    ("Australia/Lord_Howe", "2027-04-04"),  // back by half an hour
+    ("Pacific/Apia", "2011-12-30"),         // forward by a whole day
+  )
+  clock = PortClock.read(name) else panic("that's a zone")
+  date = time.Date.parse(day) else panic("that's a date")
+  var minute = Minute(date.day_number() * 1440 - 3 * 1440)
+  for minutes in -1440..=2880 {
+    wanted = date.start_of_day() + 1m * minutes
+    loop {
+      local = clock.time_zone.to_local(moment(minute))
+      if local.date.at(local.time) >= wanted { break }
+      minute += 1
+    }
+
+    expect clock.reaches(date, minutes) == minute
   }
 }
 

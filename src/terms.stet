@@ -4,6 +4,7 @@ import ./counting { Cause, HatchCount, Rules }
 import ./port_clock { PortClock }
 import ./timesheet { Minute }
 import ./voyage { Sharing }
+import ./working_week { Weekend }
 
 pub type Money = Decimal(2)
 
@@ -27,15 +28,19 @@ pub Period is Shown, FromText {
   }
 }
 
-pub data Port is Json {
+pub data Port {
   name: Text,
   country: Text,  // chooses the holiday calendar
   time_zone: PortClock,
   allowance: Period,
   notice_period: Period,
+  weekend: Weekend? = none,  // takes Sunday's place
 }
 
-// No term has a default, since a forgotten one would change the bill unnoticed.
+pub Port is Json { null_is_none = false }
+
+// Only a port's working week may be left out, since any other term that was forgotten would change
+// the bill unnoticed.
 pub data Terms is Json {
   vessel: Text,
   hatches: HatchCount,

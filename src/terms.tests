@@ -65,3 +65,11 @@ test "terms with no ports are refused" {
   ports = sample.lines().filter(line => line.contains("time_zone")).join("\n")
   expect refusal(ports, "") == "must list a port"
 }
+
+fn refusal_with(field: Str) -> Text { refusal(`"IT",`, "\"IT\", {field},") }
+
+test "a term of the working week in any other form is refused by name" {
+  name = "weekend"
+  value = each("null", "17", `""`, `"true"`, "[]", "\{}")
+  expect refusal_with("\"{name}\": {value}").starts_with("\"ports[1].{name}\": ")
+}

@@ -1,0 +1,85 @@
+// The terms that describe a port's working week, and the real minutes that they come to.
+import ./port_clock { PortClock }
+import ./timesheet { Minute }
+
+const day = 24 * 60
+const week = 7 * day
+const day_names: [Str] = ["Mon", "Tue", "Wed", "Thu", "Fri", "Sat", "Sun"]
+
+// Minutes on the port's clock since midnight. 24:00 is the end of the day.
+pub type TimeOfDay = Int where 0 <= it <= day
+
+// Minutes on the port's clock since Monday began.
+pub type TimeOfWeek = Int where 0 <= it < week
+
+// The minutes from `from` up to `to`.
+pub data Span { from: Minute, to: Minute }
+
+// Every week, from `from` until `to` next comes round.
+pub data Weekend { from: TimeOfWeek, to: TimeOfWeek } where from != to
+
+pub Weekend is Shown, FromText {
+  misfit = "must be two different moments of the week, such as Fri 17:00 to Mon 08:00"
+
+  fn text(self) -> Text { "{show_time_of_week(@from)} to {show_time_of_week(@to)}" }
+
+  fn read(text: Str) -> Weekend? {
+    (before, some(after)) = text.cut_text(" to ") else return none
+    from = try read_time_of_week(before)
+    to = try read_time_of_week(after)
+    if from == to { return none }
+    Weekend { from, to }
+  }
+}
+
+// Returns the weekends between `first` and `last`, in order.
+pub fn Weekend.between(self, clock: PortClock, first: Minute, last: Minute) -> List<Span> {
+  repeated(clock, @from, if @to < @from { @to + week } else { @to }, week, first, last)
+}
+
+// Repeats the span from `from` to `to`, which are minutes on the clock since Monday began, every
+// `period`. Returns those that end after `first` and begin before `last`, but not one that the
+// clocks skip altogether.
+fn repeated(
+  clock: PortClock,
+  from: Int,
+  to: Int,
+  period: Int,
+  first: Minute,
+  last: Minute,
+) -> List<Span> {
+  monday = clock.date(first).monday()
+  var spans = List<Span>()
+  var shift = -period  // The span that began before this Monday may still be going on.
+  loop {
+    (start, end) = (clock.reaches(monday, shift + from), clock.reaches(monday, shift + to))
+    if start >= last { return spans }
+    if max(start, first) < end { spans.push(Span { from: Minute(start), to: Minute(end) }) }
+    shift += period
+  }
+}
+
+fn read_time_of_day(text: Str) -> TimeOfDay? {
+  (before, some(after)) = text.cut(':') else return none
+  if before.size != 2 or after.size != 2 { return none }
+  hours = try before.parse_digits(10)
+  minutes = try after.parse_digits(10)
+  if minutes >= 60 { return none }
+  TimeOfDay.of(hours * 60 + minutes)
+}
+
+fn show_time_of_day(time: TimeOfDay) -> Text {
+  "{(time / 60).zero_pad(2)}:{(time % 60).zero_pad(2)}"
+}
+
+// Sun 24:00 is the same moment of the week as Mon 00:00.
+fn read_time_of_week(text: Str) -> TimeOfWeek? {
+  (name, some(time)) = text.cut(' ') else return none
+  days = try day_names.find(name)
+  minutes = try read_time_of_day(time)
+  (days * day + minutes) % week
+}
+
+fn show_time_of_week(time: TimeOfWeek) -> Text {
+  "{day_names[time / day]} {show_time_of_day(time % day)}"
+}
