@@ -1,5 +1,6 @@
 // Gathers all that can stop the clock in a call: the notice period, the days off and the log's
 // stoppages.
+import time
 import ./counting { Call, Cause, Stoppage, is_right }
 import ./holidays { DayOff, Holidays }
 import ./port_log { Milestone, Visit }
@@ -37,7 +38,12 @@ spec fn is_within(spans: [Span], minute: Int) -> Bool {
 spec fn is_holiday(days: [DayOff], port: Port, minute: Int) -> Bool {
   any day in days {
     day.holiday is not none
-      and port.time_zone.day(day.date).0 <= minute < port.time_zone.day(day.date).1
+      and if port.holiday_hours is some(hours) {
+        port.time_zone.reaches(day.date, hours.from - 24 * 60) <= minute
+          and minute < port.time_zone.reaches(day.date, hours.to + 24 * 60)
+      } else {
+        port.time_zone.day(day.date).0 <= minute < port.time_zone.day(day.date).1
+      }
   }
 }
 
@@ -60,6 +66,30 @@ spec fn is_day_off(days: [DayOff], visit: Visit, cause: Cause, minute: Int) -> B
       is_sunday(days, port, minute)
     }
     else => false
+  }
+}
+
+// Says that these are the local dates from `from` to `to`. With holiday hours they go on, until a
+// holiday on the day before would be over by `from`, and one on the day after wouldn't have begun.
+spec fn are_dates_of(
+  port: Port,
+  from: Minute,
+  to: Minute,
+  first: time.Date,
+  last: time.Date,
+) -> Bool {
+  clock = port.time_zone
+  if port.holiday_hours is some(hours) {
+    first.day_number() <= clock.date(from).day_number()
+      and last.day_number() >= clock.date(to).day_number()
+      and (if first.plus_days(-1) is some(date) {
+        hours.around(clock, date).1 <= from
+      } else {
+        true
+      })
+      and (if last.plus_days(1) is some(date) { hours.around(clock, date).0 >= to } else { true })
+  } else {
+    first == clock.date(from) and last == clock.date(to)
   }
 }
 
@@ -92,11 +122,10 @@ pub fn leg(visit: Visit, terms: Terms) -> Leg {
     }
   }
 
-  // The calendar is asked about this port's country, and the local dates of the cargo's time.
+  // The calendar is asked about this port's country, and the dates that bear on the cargo's time.
   claim before Holidays.days_off(country, first, last) {
     country == visit.port.country
-      and first == visit.port.time_zone.date(visit.time_of(:arrived))
-      and last == visit.port.time_zone.date(visit.time_of(:completed))
+      and are_dates_of(visit.port, visit.time_of(:arrived), visit.time_of(:completed), first, last)
   }
 
   // Apart from notice, a hatch is stopped just when the log, the calendar or the weekend says so.
@@ -150,11 +179,11 @@ fn notice(visit: Visit, work_ends_notice: Bool) -> List<Stoppage> {
 // Returns the holidays by date, and then the Sundays or weekends, which is their order in a remark.
 fn days_off(visit: Visit) -> List<Stoppage> {
   port = visit.port
-  clock = port.time_zone
-  (first, last) = (visit.time_of(:arrived), visit.time_of(:completed))
-  listed = Holidays.days_off(port.country, clock.date(first), clock.date(last))
+  (arrived, completed) = (visit.time_of(:arrived), visit.time_of(:completed))
+  (first, last) = calendar_dates(port, arrived, completed)
+  listed = Holidays.days_off(port.country, first, last)
   weekly = if port.weekend is some(weekend) {
-    weekend.between(clock, first, last)
+    weekend.between(port.time_zone, arrived, completed)
       .map(span => Stoppage { cause: :sunday, from: span.from, to: span.to, label: "weekend" })
   } else {
     sundays(listed, port)
@@ -163,11 +192,29 @@ fn days_off(visit: Visit) -> List<Stoppage> {
   holidays(listed, port) + weekly
 }
 
+// Returns the first and the last date on which a day off could bear on this time. It takes in no
+// more than that, since the calendar refuses a date that it doesn't cover.
+fn calendar_dates(port: Port, from: Minute, to: Minute) -> (time.Date, time.Date) {
+  clock = port.time_zone
+  var first = clock.date(from), last = clock.date(to)
+  if port.holiday_hours is some(hours) {
+    while first.plus_days(-1) is some(date) and hours.around(clock, date).1 > from { first = date }
+    while last.plus_days(1) is some(date) and hours.around(clock, date).0 < to { last = date }
+  }
+
+  (first, last)
+}
+
 fn holidays(listed: [DayOff], port: Port) -> List<Stoppage> {
   listed.filter_map(day => {
     label = try day.holiday
-    (from, to) = port.time_zone.day(day.date)
-    Stoppage { cause: :holiday, from, to, label }
+    if port.holiday_hours is some(hours) {
+      (from, to) = hours.around(port.time_zone, day.date)
+      Stoppage { cause: :holiday, from: Minute(from), to: Minute(to), label }
+    } else {
+      (from, to) = port.time_zone.day(day.date)
+      Stoppage { cause: :holiday, from, to, label }
+    }
   })
 }
 

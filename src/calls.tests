@@ -1,3 +1,4 @@
+import ./holidays { NotCovered }
 import ./port_log
 import ./terms
 
@@ -61,4 +62,54 @@ test "a later port's days off follow its own calendar and its own clock" {
       "Sunday: Sun 19 Apr 00:00 to Mon 20 Apr 00:00",
       "Sunday: Sun 26 Apr 00:00 to Mon 27 Apr 00:00",
     ]
+}
+
+// Lists the stoppages of a call at Volos, if it has these further terms.
+fn stoppages_with(fields: Str, events: [Str], work_ends_notice: Bool = false) -> List<Text> {
+  sample = terms.read(sample_terms.replace(`"GR",`, "\"GR\", {fields},"))
+  contract = Terms { ..sample, work_ends_notice, ports: [sample.ports[0]] }
+  rows = events.map(event => "Volos,{event}\n")
+  visits = port_log.read("port,time,event,hatches\n{rows.join("")}", contract)
+
+  clock = contract.ports[0].time_zone
+  leg(visits[0], contract).call.stoppages
+    .filter(it => it.from < it.to)
+    .map(it => "{it.label}: {clock.show(it.from)} to {clock.show(it.to)}")
+}
+
+fn days_off_with(hours: Str, arrived: Str, completed: Str) -> List<Text> {
+  events = ["arrived", "notice tendered", "work started"].map(event => "{arrived},{event},")
+    + ["cargo completed", "sailed"].map(event => "{completed},{event},")
+  stoppages_with("\"holiday_hours\": \"{hours}\"", events, true)
+}
+
+test "holiday hours reach into a call from the day before it and the day after it" {
+  expect days_off_with("17:00 to 08:00", "2027-01-02 07:59", "2027-01-05 17:01") == [
+    "New Year's Day: Thu 31 Dec 17:00 to Sat 02 Jan 08:00",
+    "Epiphany: Tue 05 Jan 17:00 to Thu 07 Jan 08:00",
+    "Sunday: Sun 03 Jan 00:00 to Mon 04 Jan 00:00",
+  ]
+  expect days_off_with("17:00 to 08:00", "2027-01-02 08:00", "2027-01-05 17:00")
+    == ["Sunday: Sun 03 Jan 00:00 to Mon 04 Jan 00:00"]
+}
+
+test "holiday hours can add nothing, or a whole day on each side" {
+  expect days_off_with("24:00 to 00:00", "2027-01-06 12:00", "2027-01-06 13:00")
+    == ["Epiphany: Wed 06 Jan 00:00 to Thu 07 Jan 00:00"]
+  expect days_off_with("00:00 to 24:00", "2027-01-06 12:00", "2027-01-06 13:00")
+    == ["Epiphany: Tue 05 Jan 00:00 to Fri 08 Jan 00:00"]
+}
+
+test "a holiday that has begun goes on when the clocks go back" {
+  expect days_off_with("03:30 to 08:00", "2024-10-27 01:00", "2024-10-27 03:15+02:00")[0]
+    == "Ochi Day: Sun 27 Oct 03:30+03:00 to Tue 29 Oct 08:00"
+}
+
+test "holiday hours need a date outside the calendar only if it could reach the call" {
+  expect days_off_with("17:00 to 08:00", "2099-12-31 08:00", "2099-12-31 17:00") == []
+  expect days_off_with("17:00 to 08:00", "2000-01-01 08:00", "2000-01-01 17:00")
+    == ["New Year's Day: Fri 31 Dec 17:00 to Sun 02 Jan 08:00"]
+
+  minute = each("2099-12-31 17:01", "2000-01-01 07:59", "1970-01-01 02:00", "9999-12-31 23:59")
+  expect days_off_with("17:00 to 08:00", minute, minute) fails NotCovered { .. }
 }

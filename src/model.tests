@@ -33,6 +33,7 @@ table holiday(harbour: Harbour, month: Int, day: Int) -> Str? {
   :volos or :limassol             | 4  | 10 => "Good Friday"
   :volos or :limassol             | 4  | 12 => "Easter"
   :volos or :limassol             | 4  | 13 => "Easter Monday"
+  :ravenna                        | 4  | 25 => "Liberation Day"
   :volos or :limassol             | 10 | 28 => "Ochi Day"
   :ravenna                        | 11 | 1  => "All Saints' Day"
   _                               | _  | _  => none
@@ -119,7 +120,11 @@ fn Weekly.show(self) -> Text { "{@day.title} {@time.show()}" }
 
 pub data Weekend { from: Weekly, to: Weekly } where from.age(0) != to.age(0)
 
-pub data Week { weekend: Weekend? = none }
+pub data Times { from: Time, to: Time }
+
+fn Times.show(self) -> Text { "{@from.show()} to {@to.show()}" }
+
+pub data Week { weekend: Weekend? = none, holiday_hours: Times? = none }
 
 fn Week.json(self) -> Text {
   var text = ""
@@ -127,6 +132,7 @@ fn Week.json(self) -> Text {
     text.add(", \"weekend\": \"{it.from.show()} to {it.to.show()}\"")
   }
 
+  if @holiday_hours is some(it) { text.add(", \"holiday_hours\": \"{it.show()}\"") }
   text
 }
 
@@ -293,7 +299,18 @@ fn Stay.days_off(self, minute: Int) -> List<(Cause, Text)> {
   var found = List<(Cause, Text)>()
   date = @harbour.date(minute)
   reading = @harbour.reading(minute)
-  if holiday(@harbour, date.month, date.day) is some(name) { found.push((:holiday, name)) }
+  for days_ahead in -1..=1 {
+    day = date.plus_days(days_ahead) else panic("not a date")
+    name = holiday(@harbour, day.month, day.day) else continue
+    is_on = match (days_ahead, @week.holiday_hours) {
+      (0, _) => true
+      (_, none) => false
+      (1, some(hours)) => reading % 1440 >= hours.from.total()
+      (_, some(hours)) => reading % 1440 < hours.to.total()
+    }
+
+    if is_on { found.push((:holiday, name)) }
+  }
 
   if @week.weekend is some(it) {
     if it.from.age(reading) < it.to.age(reading) { found.push((:sunday, "weekend")) }
@@ -434,6 +451,9 @@ pub fn working_voyage(season: Season, first: Harbour, sharing: Sharing) -> Voyag
     from = Weekly { day: Weekday.all[3 + rng.below(4)], time: any_time(edit rng) }
     to = Weekly { day: Weekday.all[(6 + rng.below(3)) % 7], time: any_time(edit rng) }
     if is_likely(edit rng) and from.age(0) != to.age(0) { stay.week.weekend = Weekend { from, to } }
+    if is_likely(edit rng) {
+      stay.week.holiday_hours = Times { from: any_time(edit rng), to: any_time(edit rng) }
+    }
   }
 
   voyage

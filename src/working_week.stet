@@ -1,4 +1,5 @@
 // The terms that describe a port's working week, and the real minutes that they come to.
+import time
 import ./port_clock { PortClock }
 import ./timesheet { Minute }
 
@@ -37,6 +38,25 @@ pub fn Weekend.between(self, clock: PortClock, first: Minute, last: Minute) -> L
   repeated(clock, @from, if @to < @from { @to + week } else { @to }, week, first, last)
 }
 
+// Two times of day, in either order.
+pub data Hours { from: TimeOfDay, to: TimeOfDay }
+
+pub Hours is Shown, FromText {
+  misfit = "must be two times from 00:00 to 24:00, with every digit, such as 08:00 to 17:00"
+
+  fn text(self) -> Text { "{show_time_of_day(@from)} to {show_time_of_day(@to)}" }
+
+  fn read(text: Str) -> Hours? {
+    (before, some(after)) = text.cut_text(" to ") else return none
+    Hours { from: try read_time_of_day(before), to: try read_time_of_day(after) }
+  }
+}
+
+// Returns when the first time comes on the day before `date`, and the second on the day after.
+pub fn Hours.around(self, clock: PortClock, date: time.Date) -> (Int, Int) {
+  (clock.reaches(date, @from - day), clock.reaches(date, @to + day))
+}
+
 // Repeats the span from `from` to `to`, which are minutes on the clock since Monday began, every
 // `period`. Returns those that end after `first` and begin before `last`, but not one that the
 // clocks skip altogether.
@@ -68,18 +88,18 @@ fn read_time_of_day(text: Str) -> TimeOfDay? {
   TimeOfDay.of(hours * 60 + minutes)
 }
 
-fn show_time_of_day(time: TimeOfDay) -> Text {
-  "{(time / 60).zero_pad(2)}:{(time % 60).zero_pad(2)}"
+fn show_time_of_day(minutes: TimeOfDay) -> Text {
+  "{(minutes / 60).zero_pad(2)}:{(minutes % 60).zero_pad(2)}"
 }
 
 // Sun 24:00 is the same moment of the week as Mon 00:00.
 fn read_time_of_week(text: Str) -> TimeOfWeek? {
-  (name, some(time)) = text.cut(' ') else return none
+  (name, some(rest)) = text.cut(' ') else return none
   days = try day_names.find(name)
-  minutes = try read_time_of_day(time)
+  minutes = try read_time_of_day(rest)
   (days * day + minutes) % week
 }
 
-fn show_time_of_week(time: TimeOfWeek) -> Text {
-  "{day_names[time / day]} {show_time_of_day(time % day)}"
+fn show_time_of_week(minutes: TimeOfWeek) -> Text {
+  "{day_names[minutes / day]} {show_time_of_day(minutes % day)}"
 }

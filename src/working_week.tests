@@ -66,3 +66,10 @@ test "a weekend's end falls when the clock first reaches or passes it" {
   expect weekends("Sun 03:30 to Sun 04:00", "2027-10-30 00:00", "2027-10-31 03:15+02:00")
     == ["Sun 31 Oct 03:30+03:00 to Sun 31 Oct 04:00"]
 }
+
+test "hours read back" (hours: Hours) { expect Hours.read("{hours}") == hours }
+
+test "hours in any other form are refused" {
+  end = each("", "8:00", "08:0", "0800", "08:60", "24:01", "25:00", " 08:00", "08:00 ", "Mon 08:00")
+  expect Hours.read(each("17:00 to {end}", "{end} to 17:00", "{end}", "17:00-{end}")) is none
+}
