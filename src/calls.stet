@@ -7,7 +7,7 @@ import ./port_log { Milestone, Visit }
 import ./terms { Port, Terms }
 import ./timesheet { Line, Minute }
 import ./voyage { Leg }
-import ./working_week { Span }
+import ./working_week { OfficeHours, Span, first_outside, is_within, nights }
 
 // Says that one of these stoppages holds the hatch in that minute, for that cause.
 spec fn is_stopped(stoppages: [Stoppage], cause: Cause, hatch: Int, minute: Int) -> Bool {
@@ -22,17 +22,37 @@ spec fn has_reached(visit: Visit, milestone: Milestone, minute: Int) -> Bool {
   visit.times.get(milestone) is some(at) and at <= minute
 }
 
-// A ship is under notice from when she arrives until her notice is a whole period old. That ends
-// sooner if the cargo is completed, or if work starts and the terms say that it does.
-spec fn is_under_notice(visit: Visit, work_ends_notice: Bool, minute: Int) -> Bool {
-  has_reached(visit, :arrived, minute)
-    and not has_reached(visit, :tendered, minute - visit.port.notice_period.minutes)
-    and not has_reached(visit, :completed, minute)
-    and not (work_ends_notice and has_reached(visit, :started, minute))
+// Says that `minute` is outside the office's nights, and outside each day off among the stoppages.
+spec fn is_open(office: OfficeHours, visit: Visit, stoppages: [Stoppage], minute: Int) -> Bool {
+  (tendered, completed) = (visit.time_of(:tendered), visit.time_of(:completed))
+  not is_within(nights(office, visit.port.time_zone, tendered, completed), minute)
+    and every stoppage in stoppages {
+      not (stoppage.cause is :holiday | :sunday and stoppage.from <= minute < stoppage.to)
+    }
 }
 
-spec fn is_within(spans: [Span], minute: Int) -> Bool {
-  any span in spans { span.from <= minute < span.to }
+// Notice is in effect once it has been tendered, and any office has been open since.
+spec fn is_in_effect(visit: Visit, stoppages: [Stoppage], minute: Int) -> Bool {
+  has_reached(visit, :tendered, minute)
+    and if visit.port.office_hours is some(office) {
+      any open in visit.time_of(:tendered)..minute + 1 { is_open(office, visit, stoppages, open) }
+    } else {
+      true
+    }
+}
+
+// A ship is under notice from when she arrives until it has been in effect for a whole period. That
+// ends sooner if the cargo is completed, or if work starts and the terms say that it does.
+spec fn is_under_notice(
+  visit: Visit,
+  stoppages: [Stoppage],
+  work_ends_notice: Bool,
+  minute: Int,
+) -> Bool {
+  has_reached(visit, :arrived, minute)
+    and not is_in_effect(visit, stoppages, minute - visit.port.notice_period.minutes)
+    and not has_reached(visit, :completed, minute)
+    and not (work_ends_notice and has_reached(visit, :started, minute))
 }
 
 spec fn is_holiday(days: [DayOff], port: Port, minute: Int) -> Bool {
@@ -107,17 +127,21 @@ pub fn leg(visit: Visit, terms: Terms) -> Leg {
     every hatch: Int {
       every minute in result.call.arrived..result.call.completed {
         is_stopped(result.call.stoppages, :notice, hatch, minute)
-          == (is_under_notice(visit, terms.work_ends_notice, minute)
+          == (is_under_notice(visit, result.call.stoppages, terms.work_ends_notice, minute)
             or is_stopped(visit.stoppages, :notice, hatch, minute))
       }
     }
   }
 
-  // Once notice is tendered, the owner never waits longer than the period.
-  claim if succeeds and visit.times.get(:tendered) is some(tendered) {
-    every stoppage in result.call.stoppages {
-      if stoppage.cause == :notice and not visit.stoppages.has(stoppage) {
-        stoppage.to <= tendered + visit.port.notice_period.minutes
+  // Once notice is in effect, the owner never waits longer than the period.
+  claim if succeeds {
+    every minute: Int {
+      every stoppage in result.call.stoppages {
+        if stoppage.cause == :notice
+            and not visit.stoppages.has(stoppage)
+            and is_in_effect(visit, result.call.stoppages, minute) {
+          stoppage.to <= minute + visit.port.notice_period.minutes
+        }
       }
     }
   }
@@ -143,7 +167,8 @@ pub fn leg(visit: Visit, terms: Terms) -> Leg {
 
   arrived = visit.time_of(:arrived)
   completed = visit.time_of(:completed)
-  stoppages = notice(visit, terms.work_ends_notice) + days_off(visit) + visit.stoppages
+  others = days_off(visit) + visit.stoppages
+  stoppages = notice(visit, takes_effect(visit, others), terms.work_ends_notice) + others
   call = Call { arrived, completed, sailed: visit.time_of(:sailed), stoppages }
   Leg { call, allowed: visit.port.allowance.minutes }
 }
@@ -161,19 +186,32 @@ pub proof fn notice_is_free(line: Line, call: Call, terms: Terms, minute: Int) {
 }
 
 // The notice period runs by the clock on the wall, through rain and holidays.
-fn notice(visit: Visit, work_ends_notice: Bool) -> List<Stoppage> {
-  tendered = visit.time_of(:tendered)
+fn notice(visit: Visit, effective: Minute, work_ends_notice: Bool) -> List<Stoppage> {
   latest = visit.time_of(if work_ends_notice { :started } else { :completed })
-  end: Minute = min(tendered + visit.port.notice_period.minutes, latest)
+  tendered = min(visit.time_of(:tendered), latest)
+  start = min(effective, latest)
+  end: Minute = min(effective + visit.port.notice_period.minutes, latest)
   [
     Stoppage {
       cause: :notice,
       from: visit.time_of(:arrived),
-      to: min(tendered, end),
+      to: tendered,
       label: "awaiting notice",
     },
-    Stoppage { cause: :notice, from: min(tendered, end), to: end, label: "notice period" },
+    Stoppage { cause: :notice, from: tendered, to: start, label: "awaiting office hours" },
+    Stoppage { cause: :notice, from: start, to: end, label: "notice period" },
   ]
+}
+
+// Returns when notice takes effect, or some time that's no sooner than the cargo's completion if it
+// hasn't by then. A day off shuts the office whether or not it's excepted, and whatever its
+// hatches.
+fn takes_effect(visit: Visit, stoppages: [Stoppage]) -> Minute {
+  tendered = visit.time_of(:tendered)
+  office = visit.port.office_hours else return tendered
+  shut = nights(office, visit.port.time_zone, tendered, visit.time_of(:completed))
+    + stoppages.filter(it => it.cause.is_day_off()).map(it => Span { from: it.from, to: it.to })
+  first_outside(shut, tendered)
 }
 
 // Returns the holidays by date, and then the Sundays or weekends, which is their order in a remark.

@@ -65,7 +65,7 @@ test "a later port's days off follow its own calendar and its own clock" {
 }
 
 // Lists the stoppages of a call at Volos, if it has these further terms.
-fn stoppages_with(fields: Str, events: [Str], work_ends_notice: Bool = false) -> List<Text> {
+fn stoppages_with(fields: Str, events: [Text], work_ends_notice: Bool = false) -> List<Text> {
   sample = terms.read(sample_terms.replace(`"GR",`, "\"GR\", {fields},"))
   contract = Terms { ..sample, work_ends_notice, ports: [sample.ports[0]] }
   rows = events.map(event => "Volos,{event}\n")
@@ -112,4 +112,61 @@ test "holiday hours need a date outside the calendar only if it could reach the 
 
   minute = each("2099-12-31 17:01", "2000-01-01 07:59", "1970-01-01 02:00", "9999-12-31 23:59")
   expect days_off_with("17:00 to 08:00", minute, minute) fails NotCovered { .. }
+}
+
+// Lists the waits of a ship that tenders on arriving, at an office that's open from 08:00 to 17:00.
+// Wednesday 6 January 2027 is Epiphany.
+fn notice_with(fields: Str, tendered: Str, events: [Text] = []) -> List<Text> {
+  rows = ["arrived", "notice tendered", "work started"].map(event => "{tendered},{event},")
+    + events
+    + ["20 00:00,cargo completed,", "20 00:00,sailed,"]
+  stoppages_with(`"office_hours": "08:00 to 17:00"` + fields, rows.map(row => "2027-01-{row}"))
+    .filter(it => it.starts_with("awaiting") or it.starts_with("notice"))
+}
+
+test "notice that's tendered in office hours takes effect at once, and runs past closing" {
+  expect notice_with("", "04 08:00") == ["notice period: Mon 04 Jan 08:00 to Mon 04 Jan 14:00"]
+  expect notice_with("", "09 16:59") == ["notice period: Sat 09 Jan 16:59 to Sat 09 Jan 22:59"]
+}
+
+test "notice waits through nights, holidays and Sunday or the weekend" {
+  (fields, tendered, effective) = each(
+    ("", "04 07:59", "Mon 04 Jan 08:00"),
+    ("", "04 17:00", "Tue 05 Jan 08:00"),
+    ("", "05 17:00", "Thu 07 Jan 08:00"),
+    ("", "09 17:00", "Mon 11 Jan 08:00"),
+    (`, "holiday_hours": "12:00 to 09:30"`, "05 12:00", "Thu 07 Jan 09:30"),
+    (`, "weekend": "Thu 12:00 to Sat 24:00"`, "07 12:00", "Sun 10 Jan 08:00"),
+  )
+  [wait, period] = notice_with(fields, tendered) else panic("there's a wait and a period")
+  expect wait.starts_with("awaiting office hours: ") and wait.ends_with(" to {effective}")
+  expect period.starts_with("notice period: {effective} to ")
+}
+
+test "a logged holiday shuts the office, even at one hatch, and no other stoppage does" {
+  cause = each("holiday", "rain", "breakdown", "strike")
+  hatches = each("", "2")
+  effective = if cause == "holiday" { "10:15" } else { "08:00" }
+  events = ["04 07:00,{cause} began,{hatches}", "04 10:15,{cause} ended,{hatches}"]
+  expect notice_with("", "04 06:00", events)[0]
+    == "awaiting office hours: Mon 04 Jan 06:00 to Mon 04 Jan {effective}"
+}
+
+test "the wait for an office that never opens ends with the cargo" {
+  expect notice_with(`, "weekend": "Mon 07:00 to Sun 18:00"`, "04 06:00")
+    == ["awaiting office hours: Mon 04 Jan 06:00 to Wed 20 Jan 00:00"]
+}
+
+test "work ends the wait for office hours if the terms say that it ends notice" {
+  events: List<Text> = [
+    "2027-01-04 18:00,arrived,",
+    "2027-01-04 19:00,notice tendered,",
+    "2027-01-04 22:00,work started,",
+    "2027-01-05 20:00,cargo completed,",
+    "2027-01-05 20:00,sailed,",
+  ]
+  expect stoppages_with(`"office_hours": "08:00 to 17:00"`, events, true) == [
+    "awaiting notice: Mon 04 Jan 18:00 to Mon 04 Jan 19:00",
+    "awaiting office hours: Mon 04 Jan 19:00 to Mon 04 Jan 22:00",
+  ]
 }

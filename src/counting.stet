@@ -4,6 +4,8 @@ import ./timesheet { Line, Minute, Timesheet, max_hatches }
 
 pub type Cause = notice | holiday | sunday | rain | breakdown | strike
 
+pub fn Cause.is_day_off(self) -> Bool { self is :holiday | :sunday }
+
 pub type HatchCount = Int where 1 <= it <= max_hatches
 
 // What the contract says about counting.

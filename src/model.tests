@@ -124,7 +124,13 @@ pub data Times { from: Time, to: Time }
 
 fn Times.show(self) -> Text { "{@from.show()} to {@to.show()}" }
 
-pub data Week { weekend: Weekend? = none, holiday_hours: Times? = none }
+pub type Office = Times where it.from.total() < it.to.total()
+
+pub data Week {
+  weekend: Weekend? = none,
+  holiday_hours: Times? = none,
+  office_hours: Office? = none,
+}
 
 fn Week.json(self) -> Text {
   var text = ""
@@ -133,6 +139,7 @@ fn Week.json(self) -> Text {
   }
 
   if @holiday_hours is some(it) { text.add(", \"holiday_hours\": \"{it.show()}\"") }
+  if @office_hours is some(it) { text.add(", \"office_hours\": \"{it.show()}\"") }
   text
 }
 
@@ -249,18 +256,17 @@ pub data Counted { allowance: Int, demurrage: Int, left: Int, remark: Text }
 
 // Returns each minute of each stay, as the new counter should count it.
 pub fn Voyage.by_new(self) -> List<List<Counted>> {
-  @count((stay, arrival, now, left) => @new_minute(stay, arrival, now, left))
+  effective = List.filled_by(@stays.size, at => @stays[at].takes_effect(@arrival(at)))
+  @count((at, arrival, now, left) => @new_minute(@stays[at], arrival, effective[at], now, left))
 }
 
 // The same, with the old counter's two faults, and with no working week.
 pub fn Voyage.by_old(self) -> List<List<Counted>> {
-  @count(
-    (stay, arrival, now, left) => @old_minute(stay, stay.harbour.date(arrival + now), now, left)
-  )
+  @count((at, arrival, now, left) => @old_minute(@stays[at], arrival, now, left))
 }
 
-// `judge` says how many hatches count so many minutes after arrival, and why.
-fn Voyage.count(self, judge: fn(Stay, Int, Int, Int) -> (Int, Text)) -> List<List<Counted>> {
+// `judge` says how many hatches count in a stay, so many minutes after its arrival, and why.
+fn Voyage.count(self, judge: fn(Int, Int, Int, Int) -> (Int, Text)) -> List<List<Counted>> {
   var by_stay = List<List<Counted>>(), left = 0
   if @sharing == :reversible { left = @stays.sum(stay => stay.allowed.total() * @hatches) }
   for at, stay in @stays {
@@ -270,7 +276,7 @@ fn Voyage.count(self, judge: fn(Stay, Int, Int, Int) -> (Int, Text)) -> List<Lis
     arrival = @arrival(at)
     var minutes = List<Counted>()
     for now in 0..stay.completed() {
-      (hatches, remark) = judge(stay, arrival, now, left)
+      (hatches, remark) = judge(at, arrival, now, left)
       allowance = if left == 0 { 0 } else { min(hatches, left) }
       minutes.push(Counted { allowance, demurrage: hatches - allowance, left, remark })
       left -= allowance
@@ -289,9 +295,22 @@ fn Voyage.count(self, judge: fn(Stay, Int, Int, Int) -> (Int, Text)) -> List<Lis
   by_stay
 }
 
-fn Voyage.is_under_notice(self, stay: Stay, now: Int) -> Bool {
-  now < stay.tendered.total() + stay.notice.total()
-    and not (@work_ends_notice and now >= stay.started.total())
+// Returns how long after arrival notice takes effect, or the cargo is completed without it.
+fn Stay.takes_effect(self, arrival: Int) -> Int {
+  office = @week.office_hours else return @tendered.total()
+  for now in @tendered.total()..@completed() {
+    if office.from.total() <= @harbour.reading(arrival + now) % 1440 < office.to.total()
+        and @days_off(arrival + now).is_empty()
+        and not @stops.any(it => it.cause == :holiday and it.from() <= now < it.to()) {
+      return now
+    }
+  }
+
+  @completed()
+}
+
+fn Voyage.is_under_notice(self, stay: Stay, effective: Int, now: Int) -> Bool {
+  now < effective + stay.notice.total() and not (@work_ends_notice and now >= stay.started.total())
 }
 
 // Lists the calendar's holidays and the Sunday or weekend that this minute is in.
@@ -322,12 +341,17 @@ fn Stay.days_off(self, minute: Int) -> List<(Cause, Text)> {
 }
 
 // Lists each thing that's going on, with its name and its hatches.
-fn Voyage.going_on(self, stay: Stay, arrival: Int, now: Int) -> List<(Cause, Text, List<Int>)> {
+fn Voyage.going_on(
+  self,
+  stay: Stay,
+  arrival: Int,
+  effective: Int,
+  now: Int,
+) -> List<(Cause, Text, List<Int>)> {
   var found = List<(Cause, Text, List<Int>)>()
-  if @is_under_notice(stay, now) {
-    found.push(
-      (:notice, if now < stay.tendered.total() { "awaiting notice" } else { "notice period" }, [])
-    )
+  if @is_under_notice(stay, effective, now) {
+    wait = if now < stay.tendered.total() { "awaiting notice" } else { "awaiting office hours" }
+    found.push((:notice, if now < effective { wait } else { "notice period" }, []))
   }
 
   for (cause, name) in stay.days_off(arrival + now) { found.push((cause, name, [])) }
@@ -345,9 +369,16 @@ fn Voyage.going_on(self, stay: Stay, arrival: Int, now: Int) -> List<(Cause, Tex
   found
 }
 
-fn Voyage.new_minute(self, stay: Stay, arrival: Int, now: Int, left: Int) -> (Int, Text) {
+fn Voyage.new_minute(
+  self,
+  stay: Stay,
+  arrival: Int,
+  effective: Int,
+  now: Int,
+  left: Int,
+) -> (Int, Text) {
   var idle = Set<Int>(), is_ship_idle = false, names = List<Text>()
-  for (cause, name, hatches) in @going_on(stay, arrival, now) {
+  for (cause, name, hatches) in @going_on(stay, arrival, effective, now) {
     if @excepts(cause, left) {
       names.push(name)
       if hatches.is_empty() { is_ship_idle = true } else { idle.extend(hatches) }
@@ -380,9 +411,12 @@ fn Stay.remembered(self, now: Int) -> Stop? {
   found
 }
 
-fn Voyage.old_minute(self, stay: Stay, date: time.Date, now: Int, left: Int) -> (Int, Text) {
-  if @is_under_notice(stay, now) and @excepts(:notice, left) { return (0, "notice") }
+fn Voyage.old_minute(self, stay: Stay, arrival: Int, now: Int, left: Int) -> (Int, Text) {
+  if @is_under_notice(stay, stay.tendered.total(), now) and @excepts(:notice, left) {
+    return (0, "notice")
+  }
 
+  date = stay.harbour.date(arrival + now)
   var working: Int = @hatches, names = List<Text>()
   if holiday(stay.harbour, date.month, date.day) is some(name) and @excepts(:holiday, left) {
     working = 0
@@ -453,6 +487,11 @@ pub fn working_voyage(season: Season, first: Harbour, sharing: Sharing) -> Voyag
     if is_likely(edit rng) and from.age(0) != to.age(0) { stay.week.weekend = Weekend { from, to } }
     if is_likely(edit rng) {
       stay.week.holiday_hours = Times { from: any_time(edit rng), to: any_time(edit rng) }
+    }
+
+    times = [any_time(edit rng), any_time(edit rng)].sorted_by(it => it.total())
+    if is_likely(edit rng) {
+      stay.week.office_hours = Office.of(Times { from: times[0], to: times[1] })
     }
   }
 

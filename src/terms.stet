@@ -4,7 +4,7 @@ import ./counting { Cause, HatchCount, Rules }
 import ./port_clock { PortClock }
 import ./timesheet { Minute }
 import ./voyage { Sharing }
-import ./working_week { Hours, Weekend }
+import ./working_week { Hours, OfficeHours, Weekend }
 
 pub type Money = Decimal(2)
 
@@ -34,8 +34,9 @@ pub data Port {
   time_zone: PortClock,
   allowance: Period,
   notice_period: Period,
-  weekend: Weekend? = none,      // takes Sunday's place
-  holiday_hours: Hours? = none,  // from the day before a calendar holiday to the day after
+  weekend: Weekend? = none,           // takes Sunday's place
+  holiday_hours: Hours? = none,       // from the day before a calendar holiday to the day after
+  office_hours: OfficeHours? = none,  // when notice can take effect
 }
 
 pub Port is Json { null_is_none = false }

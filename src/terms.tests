@@ -69,7 +69,15 @@ test "terms with no ports are refused" {
 fn refusal_with(field: Str) -> Text { refusal(`"IT",`, "\"IT\", {field},") }
 
 test "a term of the working week in any other form is refused by name" {
-  name = each("weekend", "holiday_hours")
+  name = each("weekend", "holiday_hours", "office_hours")
   value = each("null", "17", `""`, `"true"`, "[]", "\{}")
   expect refusal_with("\"{name}\": {value}").starts_with("\"ports[1].{name}\": ")
+}
+
+test "office hours have to open before they close, and holiday hours needn't" {
+  hours = each("17:00 to 08:00", "08:00 to 08:00", "24:00 to 00:00")
+  expect refusal_with("\"office_hours\": \"{hours}\"")
+    == `"ports[1].office_hours": must open before they close`
+  expect refusal_with("\"holiday_hours\": \"{hours}\"") == "accepted"
+  expect refusal_with(`"office_hours": "00:00 to 24:00"`) == "accepted"
 }

@@ -16,6 +16,23 @@ pub type TimeOfWeek = Int where 0 <= it < week
 // The minutes from `from` up to `to`.
 pub data Span { from: Minute, to: Minute }
 
+pub spec fn is_within(spans: [Span], minute: Int) -> Bool {
+  any span in spans { span.from <= minute < span.to }
+}
+
+// Returns the first minute, at or after `from`, that's in none of the spans.
+pub fn first_outside(spans: [Span], from: Minute) -> Minute {
+  claim result >= from and not is_within(spans, result)
+  claim every minute in from..result { is_within(spans, minute) }
+
+  var first = from
+  for span in spans.sorted_by(span => span.from) {
+    if span.from <= first < span.to { first = span.to }
+  }
+
+  first
+}
+
 // Every week, from `from` until `to` next comes round.
 pub data Weekend { from: TimeOfWeek, to: TimeOfWeek } where from != to
 
@@ -55,6 +72,13 @@ pub Hours is Shown, FromText {
 // Returns when the first time comes on the day before `date`, and the second on the day after.
 pub fn Hours.around(self, clock: PortClock, date: time.Date) -> (Int, Int) {
   (clock.reaches(date, @from - day), clock.reaches(date, @to + day))
+}
+
+pub type OfficeHours = Hours where it.from < it.to, "must open before they close"
+
+// Returns the times from closing until the next day's opening, between `first` and `last`.
+pub fn nights(office: OfficeHours, clock: PortClock, first: Minute, last: Minute) -> List<Span> {
+  repeated(clock, office.to, office.from + day, day, first, last)
 }
 
 // Repeats the span from `from` to `to`, which are minutes on the clock since Monday began, every

@@ -73,3 +73,16 @@ test "hours in any other form are refused" {
   end = each("", "8:00", "08:0", "0800", "08:60", "24:01", "25:00", " 08:00", "08:00 ", "Mon 08:00")
   expect Hours.read(each("17:00 to {end}", "{end} to 17:00", "{end}", "17:00-{end}")) is none
 }
+
+fn nights_of(written: Str, first: Str, last: Str) -> List<Text> {
+  office = Hours.read(written) else panic("not hours")
+  shown(nights(office, athens(), athens().parse(first), athens().parse(last)))
+}
+
+test "an office is shut from closing until it next opens" {
+  expect nights_of("08:00 to 17:00", "2027-02-01 07:59", "2027-02-02 17:00")
+    == ["Sun 31 Jan 17:00 to Mon 01 Feb 08:00", "Mon 01 Feb 17:00 to Tue 02 Feb 08:00"]
+  expect nights_of("00:00 to 24:00", "2027-02-01 00:00", "2027-02-09 00:00") == []
+  expect nights_of("03:30 to 24:00", "2027-03-28 00:00", "2027-03-28 12:00")
+    == ["Sun 28 Mar 00:00 to Sun 28 Mar 04:00"]
+}
