@@ -23,6 +23,9 @@ pub data Stoppage {
   label: Text,              // what the statement calls it
 }
 
+// A spell of work that no day off interrupts. Its fields are as a stoppage's.
+pub data Overtime { from: Minute, to: Minute, hatches: List<Int> = [], label: Text }
+
 // One stay in port. The stoppages may overlap, and come in any order.
 pub data Call { arrived: Minute, completed: Minute, sailed: Minute, stoppages: List<Stoppage> }
   where arrived <= completed <= sailed

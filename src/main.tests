@@ -52,6 +52,29 @@ test "a weekend whose ends are the same moment is refused by name" with scenario
   })
 }
 
+test "overtime before work has started is refused by name" with scenarios {
+  with_sample(() => {
+    started = "Volos,2026-04-08 13:00,work started,\n"
+    rows =
+      "Volos,2026-04-08 12:00,overtime began,\n{started}Volos,2026-04-08 18:00,overtime ended,\n"
+    write_file("bad", sample_events.replace(started, rows))
+    expect run_command("terms bad")
+      == failure(1, "bad: line 4: 'work started' has to come before 'overtime began'")
+  })
+}
+
+// It falls inside rain on a holiday, which the old counter would forget if it were told.
+test "overtime shows nowhere at a port whose terms don't count it" with scenarios {
+  with_sample(() => {
+    rain = "Volos,2026-04-10 09:00,rain began,\n"
+    rows =
+      "{rain}Volos,2026-04-10 10:00,overtime began,1\nVolos,2026-04-10 11:00,overtime ended,1\n"
+    expect sample_events.contains(rain)
+    write_file("events", sample_events.replace(rain, rows))
+    expect run_command("terms events") == CommandResult { stdout: sample_report }
+  })
+}
+
 test "bad input prints no statement, and says where it's wrong" with scenarios {
   with_sample(() => {
     expect run_command("terms nothing") == failure(2, `"nothing": no such file or folder`)

@@ -1,6 +1,6 @@
 // Reads the log of port events, and refuses one that leaves it unclear what happened.
 import csv
-import ./counting { Cause, Stoppage }
+import ./counting { Cause, Overtime, Stoppage }
 import ./terms { Port, Terms }
 import ./timesheet { Minute }
 
@@ -20,16 +20,24 @@ table must_follow(milestone: Milestone) -> List<Milestone> {
   :sailed               => [:completed]
 }
 
-pub type Happening = reached(Milestone) | began(Cause) | ended(Cause)
+pub type Happening =
+  | reached(Milestone)
+  | began(Cause)
+  | ended(Cause)
+  | overtime_began
+  | overtime_ended
 
 pub data Event { at: Minute, happening: Happening, hatches: List<Int> }
 
-// What the log says of one call. The stoppages are its events, paired up.
+pub fn Event.is_overtime(self) -> Bool { @happening is :overtime_began | :overtime_ended }
+
+// What the log says of one call. The stoppages and the overtime are its events, paired up.
 pub data Visit {
   port: Port,
   events: List<Event> = [],
   times: Map<Milestone, Minute> = Map(),
   stoppages: List<Stoppage> = [],
+  overtime: List<Overtime> = [],
 }
 
 pub fn Visit.time_of(self, milestone: Milestone) -> Minute {
@@ -76,6 +84,19 @@ spec fn is_paired(visit: Visit, unended: [Event]) -> Bool {
   }
 }
 
+spec fn working(overtime: [Overtime], hatch: Int, minute: Int) -> Int {
+  overtime.count(it => it.from <= minute < it.to and includes(it.hatches, hatch))
+}
+
+// Says the same of overtime.
+spec fn is_overtime_paired(visit: Visit, unended: [Event]) -> Bool {
+  every hatch: Int, minute: Int {
+    working(visit.overtime, hatch, minute) + so_far(unended, :overtime_began, hatch, minute)
+      == so_far(visit.events, :overtime_began, hatch, minute)
+        - so_far(visit.events, :overtime_ended, hatch, minute)
+  }
+}
+
 // Says that the visit's times are those of its events.
 spec fn has_logged_times(visit: Visit) -> Bool {
   every milestone: Milestone, at: Minute {
@@ -85,11 +106,16 @@ spec fn has_logged_times(visit: Visit) -> Bool {
 }
 
 spec fn is_faithful(visit: Visit, port: Port?, unended: [Event]) -> Bool {
-  port == visit.port and has_logged_times(visit) and is_paired(visit, unended)
+  port == visit.port
+    and has_logged_times(visit)
+    and is_paired(visit, unended)
+    and is_overtime_paired(visit, unended)
 }
 
 spec fn have_begun(unended: [Event], now: Int) -> Bool {
-  every event in unended { event.happening is :began(_) and event.at <= now }
+  every event in unended {
+    event.happening is :began(_) | :overtime_began and event.at <= now
+  }
 }
 
 spec fn Reading.is_sound(self, terms: Terms) -> Bool {
@@ -139,13 +165,18 @@ fn Reading.add(edit self, row: Row, terms: Terms) {
 
   @latest = event.at
 
+  has_started = @current is some(call) and call.times.has(:started)
+  if event.happening == :overtime_began and not has_started {
+    fail Refusal { reason: "'work started' has to come before 'overtime began'" }
+  }
+
   if @current is none and event.happening == :reached(:arrived) { @current = Visit { port } }
   var visit = @current.take() else fail Refusal { reason: "the ship hasn't arrived yet" }
   visit.record(event, edit @unended)
   if event.happening != :reached(:sailed) {
     @current = visit
-  } else if @unended.first() is some(Event { happening: :began(cause), at, hatches }) {
-    fail Refusal { reason: "the {label(cause, hatches)} of {port.time_zone.show(at)} hasn't ended" }
+  } else if @unended.first() is some(start) {
+    fail Refusal { reason: "the {start.label()} of {port.time_zone.show(start.at)} hasn't ended" }
   } else {
     @visits.push(visit)
   }
@@ -153,14 +184,29 @@ fn Reading.add(edit self, row: Row, terms: Terms) {
 
 fn Visit.record(edit self, event: Event, edit unended: List<Event>) {
   proved require has_logged_times(self), is_paired(self, unended), have_begun(unended, event.at)
+  proved require is_overtime_paired(self, unended)
   claim @port == old @port
   claim if succeeds { has_logged_times(self) }
   claim if succeeds { is_paired(self, unended) and have_begun(unended, event.at) }
+  claim if succeeds { is_overtime_paired(self, unended) }
 
   match event.happening {
     :reached(milestone) => @reach(milestone, event.at)
-    :began(_) => unended.push(event)
-    :ended(cause) => @stoppages.push(end_stoppage(edit unended, cause, event))
+    :began(_) | :overtime_began => unended.push(event)
+    :ended(cause) => {
+      from = take_start(edit unended, :began(cause), event)
+      @stoppages.push(Stoppage {
+        cause,
+        from,
+        to: event.at,
+        hatches: event.hatches,
+        label: event.label(),
+      })
+    }
+    :overtime_ended => {
+      from = take_start(edit unended, :overtime_began, event)
+      @overtime.push(Overtime { from, to: event.at, hatches: event.hatches, label: event.label() })
+    }
   }
 
   @events.push(event)
@@ -180,19 +226,25 @@ fn Visit.reach(edit self, milestone: Milestone, at: Minute) {
   @times[milestone] = at
 }
 
-// If two alike are going on, it doesn't matter which one ends, since the other still holds.
-fn end_stoppage(edit unended: List<Event>, cause: Cause, end: Event) -> Stoppage {
-  name = label(cause, end.hatches)
-  at = unended.find_last_where(
-    start => start.happening == :began(cause) and start.hatches == end.hatches
-  ) else fail Refusal { reason: "no {name} has begun" }
-  Stoppage { cause, from: unended.remove(at).at, to: end.at, hatches: end.hatches, label: name }
+// Removes the event that `end` pairs with, and returns its time. If two alike are going on, it
+// doesn't matter which one ends, since the other still holds.
+fn take_start(edit unended: List<Event>, began: Happening, end: Event) -> Minute {
+  at = unended.find_last_where(start => start.happening == began and start.hatches == end.hatches)
+    else fail Refusal { reason: "no {end.label()} has begun" }
+  unended.remove(at).at
 }
 
-fn label(cause: Cause, hatches: [Int]) -> Text {
-  if hatches.is_empty() { return cause.name }
-  numbers = hatches.map(hatch => "{hatch}").join(" ")
-  "{cause.name} at {if hatches.size == 1 { "hatch" } else { "hatches" }} {numbers}"
+// Names what the event is about, as in "rain at hatches 1 2".
+fn Event.label(self) -> Text {
+  name = match @happening {
+    :reached(milestone) => milestone.words
+    :began(cause) | :ended(cause) => cause.name
+    :overtime_began | :overtime_ended => "overtime"
+  }
+
+  if @hatches.is_empty() { return name }
+  numbers = @hatches.map(hatch => "{hatch}").join(" ")
+  "{name} at {if @hatches.size == 1 { "hatch" } else { "hatches" }} {numbers}"
 }
 
 fn parse_event(row: Row, port: Port, hatch_count: Int) -> Event {
@@ -225,6 +277,9 @@ fn parse_happening(words: Str) -> Happening? {
   for milestone in Milestone.all {
     if words == milestone.words { return :reached(milestone) }
   }
+
+  if words == "overtime began" { return :overtime_began }
+  if words == "overtime ended" { return :overtime_ended }
 
   for cause in logged_causes {
     if words == "{cause.name} began" { return :began(cause) }

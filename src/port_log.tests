@@ -99,3 +99,29 @@ test "spaces around the cells are ignored" {
   expect read_edited(":00,", ":00 , ").map(visit => visit.events)
     == read(sample, terms.read(sample_terms)).map(visit => visit.events)
 }
+
+test "overtime is paired as stoppages are, and isn't one of them" {
+  [volos, ravenna] = read_edited("breakdown", "overtime") else panic("there are two ports")
+  expect (volos.overtime + ravenna.overtime).map(it => "{it.label} {it.to - it.from}")
+    == ["overtime at hatches 2 3 600", "overtime at hatch 4 420"]
+  expect volos.stoppages.map(it => it.label) == ["rain", "rain"]
+}
+
+test "overtime without both of its ends is refused" {
+  expect refusal("breakdown ended,2 3", "overtime ended,2 3")
+    == "8: no overtime at hatches 2 3 has begun"
+  expect refusal("breakdown began,2 3", "overtime began,2 3")
+    == "8: no breakdown at hatches 2 3 has begun"
+  expect refusal("15:00,sailed", "14:00,overtime began,\nVolos,2026-04-11 15:00,sailed")
+    == "13: the overtime of Sat 11 Apr 14:00 hasn't ended"
+}
+
+test "overtime that begins before work has started is refused, even in the same minute" {
+  (line, row) = each(
+    (2, "Volos,2026-04-08 06:00,arrived"),
+    (4, "Volos,2026-04-08 13:00,work started"),
+    (15, "Ravenna,2026-04-15 14:00,work started"),
+  )
+  expect refusal(row, "{row.cut_last(',').0},overtime began,\n{row}")
+    == "{line}: 'work started' has to come before 'overtime began'"
+}

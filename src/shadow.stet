@@ -36,6 +36,11 @@ pub fn count(visits: [Visit], terms: Terms) -> List<Timesheet> {
     fails
   }
 
+  // The old counter never knew of overtime, and isn't told.
+  claim before OldCounter.receive(_, event) {
+    event.happening is :reached(_) | :began(_) | :ended(_)
+  }
+
   // A call panics if Python's process is lost, or if its answer doesn't fit its type.
   tasks.isolated(() => replay(visits, terms)) catch tasks.StopReport(_) { fail Crashed {} }
 }
@@ -51,7 +56,10 @@ fn replay(visits: [Visit], terms: Terms) -> List<Timesheet> {
   var counter = Counter.open(ports, terms.rules(), terms.sharing, terms.work_ends_notice)
   var sheets = List<Timesheet>()
   for visit in visits {
-    for event in visit.events { counter.receive(event) }
+    for event in visit.events {
+      if not event.is_overtime() { counter.receive(event) }
+    }
+
     sheet = checked(counter.lines(), visit.time_of(:arrived), visit.time_of(:sailed))
       else fail BrokenStatement { port: visit.port.name }
     sheets.push(sheet)

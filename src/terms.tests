@@ -81,3 +81,7 @@ test "office hours have to open before they close, and holiday hours needn't" {
   expect refusal_with("\"holiday_hours\": \"{hours}\"") == "accepted"
   expect refusal_with(`"office_hours": "00:00 to 24:00"`) == "accepted"
 }
+
+test "overtime isn't an exception" {
+  expect refusal(`"rain"`, `"overtime"`) == refusal(`"rain"`, `"drizzle"`)
+}
