@@ -122,6 +122,15 @@ pub fn leg(visit: Visit, terms: Terms) -> Leg {
       and visit.times.get(:sailed) == result.call.sailed
   }
 
+  // The log's overtime is counted at a port that says "unless used", and none is at any other.
+  claim if succeeds {
+    if visit.port.unless_used {
+      result.call.overtime == visit.overtime
+    } else {
+      result.call.overtime.size == 0
+    }
+  }
+
   // Notice holds the whole ship, in just the minutes that she's under it.
   claim if succeeds {
     every hatch: Int {
@@ -169,7 +178,8 @@ pub fn leg(visit: Visit, terms: Terms) -> Leg {
   completed = visit.time_of(:completed)
   others = days_off(visit) + visit.stoppages
   stoppages = notice(visit, takes_effect(visit, others), terms.work_ends_notice) + others
-  call = Call { arrived, completed, sailed: visit.time_of(:sailed), stoppages }
+  var call = Call { arrived, completed, sailed: visit.time_of(:sailed), stoppages }
+  if visit.port.unless_used { call.overtime = visit.overtime }
   Leg { call, allowed: visit.port.allowance.minutes }
 }
 

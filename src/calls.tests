@@ -170,3 +170,9 @@ test "work ends the wait for office hours if the terms say that it ends notice" 
     "awaiting office hours: Mon 04 Jan 19:00 to Mon 04 Jan 22:00",
   ]
 }
+
+test "overtime doesn't open the office" {
+  events: List<Text> = ["10 09:00,overtime began,", "10 16:00,overtime ended,"]
+  expect notice_with(`, "unless_used": true`, "10 08:00", events)[0]
+    == "awaiting office hours: Sun 10 Jan 08:00 to Mon 11 Jan 08:00"
+}

@@ -26,13 +26,25 @@ pub data Stoppage {
 // A spell of work that no day off interrupts. Its fields are as a stoppage's.
 pub data Overtime { from: Minute, to: Minute, hatches: List<Int> = [], label: Text }
 
-// One stay in port. The stoppages may overlap, and come in any order.
-pub data Call { arrived: Minute, completed: Minute, sailed: Minute, stoppages: List<Stoppage> }
-  where arrived <= completed <= sailed
+// One stay in port. The stoppages and the overtime may overlap, and come in any order.
+pub data Call {
+  arrived: Minute,
+  completed: Minute,
+  sailed: Minute,
+  stoppages: List<Stoppage>,
+  overtime: List<Overtime> = [],
+} where arrived <= completed <= sailed
+
+spec fn is_on_overtime(overtime: [Overtime], hatch: Int, minute: Int) -> Bool {
+  any spell in overtime {
+    spell.from <= minute < spell.to and (spell.hatches.size == 0 or spell.hatches.has(hatch))
+  }
+}
 
 // The contract's rule for one hatch in one minute, in the words that the claims use.
 pub spec fn is_excused(
   stoppages: [Stoppage],
+  overtime: [Overtime],
   exceptions: [Cause],
   hatch: Int,
   minute: Int,
@@ -41,16 +53,19 @@ pub spec fn is_excused(
     stoppage.from <= minute < stoppage.to
       and exceptions.has(stoppage.cause)
       and (stoppage.hatches.size == 0 or stoppage.hatches.has(hatch))
+      and not (stoppage.cause is :holiday | :sunday and is_on_overtime(overtime, hatch, minute))
   }
 }
 
 pub spec fn unexcused(
   stoppages: [Stoppage],
+  overtime: [Overtime],
   exceptions: [Cause],
   hatches: Int,
   minute: Int,
 ) -> Int {
-  range_list(1, hatches + 1).count(hatch => not is_excused(stoppages, exceptions, hatch, minute))
+  range_list(1, hatches + 1)
+    .count(hatch => not is_excused(stoppages, overtime, exceptions, hatch, minute))
 }
 
 // Says that `line` has `minute` right. The hatches that nothing excuses are taken from the
@@ -59,7 +74,7 @@ pub spec fn is_right(line: Line, call: Call, rules: Rules, minute: Int) -> Bool 
   left = line.left - line.allowance * (minute - line.from)
   exceptions = if left > 0 { rules.exceptions } else { rules.exceptions_on_demurrage }
   due = if minute < call.completed {
-    unexcused(call.stoppages, exceptions, rules.hatches, minute)
+    unexcused(call.stoppages, call.overtime, exceptions, rules.hatches, minute)
   } else {
     0
   }
@@ -116,6 +131,37 @@ pub proof fn only_listed_exceptions_stop_demurrage(
   claim line.demurrage == rules.hatches
 }
 
+// **Overtime only takes away days off.** It adds at most one to a minute's count for each hatch
+// that's on it, and never makes a hatch count that's held by any other excepted stoppage.
+pub proof fn overtime_counts_only_what_is_worked(
+  line: Line,
+  call: Call,
+  rules: Rules,
+  minute: Int,
+) {
+  spec left = line.left - line.allowance * (minute - line.from)
+  spec exceptions = if left > 0 { rules.exceptions } else { rules.exceptions_on_demurrage }
+  spec hatches = range_list(1, rules.hatches + 1)
+  spec counted = line.allowance + line.demurrage
+
+  require is_right(line, call, rules, minute), minute < call.completed
+
+  spec without = unexcused(call.stoppages, [], exceptions, rules.hatches, minute)
+  claim without <= counted
+  claim counted <= without + hatches.count(hatch => is_on_overtime(call.overtime, hatch, minute))
+  claim counted <= hatches.count(hatch => not is_idle(call.stoppages, exceptions, hatch, minute))
+}
+
+// Says that excepted rain, breakdown, strike or notice holds the hatch.
+spec fn is_idle(stoppages: [Stoppage], exceptions: [Cause], hatch: Int, minute: Int) -> Bool {
+  any stoppage in stoppages {
+    stoppage.cause is :rain | :breakdown | :strike | :notice
+      and exceptions.has(stoppage.cause)
+      and stoppage.from <= minute < stoppage.to
+      and (stoppage.hatches.size == 0 or stoppage.hatches.has(hatch))
+  }
+}
+
 // Returns the statement of a call that begins with `allowance` hatch-minutes in hand.
 pub fn count(call: Call, rules: Rules, allowance: Int) -> Timesheet {
   require allowance >= 0
@@ -160,45 +206,70 @@ fn next_line(call: Call, rules: Rules, from: Minute, left: Int) -> Line {
 
   exceptions = if left > 0 { rules.exceptions } else { rules.exceptions_on_demurrage }
   current = call.stoppages.filter(stoppage => stoppage.from <= from < stoppage.to)
-  counting = hatches_counting(current, exceptions, rules.hatches)
+  overtime = call.overtime.filter(spell => spell.from <= from < spell.to)
+  counting = hatches_counting(current, overtime, exceptions, rules.hatches)
   allowance = min(counting, left)
   change = next_change(call, from)
 
   // If the allowance runs out partway through a minute, that minute gets a line of its own.
   to = if allowance == 0 { change } else { from + min(change - from, left / allowance) }
-  remark = describe(current, exceptions, counting, rules.hatches)
+  remark = describe(current, overtime, exceptions, counting, rules.hatches)
   Line { from, to, allowance, demurrage: counting - allowance, left, remark }
 }
 
-// Returns how many of the ship's hatches no excepted stoppage holds.
-fn hatches_counting(current: [Stoppage], exceptions: [Cause], hatches: HatchCount) -> Int {
+// Returns how many of the ship's hatches no excepted stoppage holds. A day off doesn't hold one
+// that's on overtime.
+fn hatches_counting(
+  current: [Stoppage],
+  overtime: [Overtime],
+  exceptions: [Cause],
+  hatches: HatchCount,
+) -> Int {
   claim 0 <= result <= hatches
-  claim result == range_list(1, hatches + 1).count(hatch => not is_held(current, exceptions, hatch))
+  claim result
+    == range_list(1, hatches + 1).count(hatch => not is_held(current, overtime, exceptions, hatch))
 
   var counting = 0
   for hatch in 1..hatches + 1 {
-    if not current.any(stoppage => exceptions.has(stoppage.cause) and stoppage.holds(hatch)) {
-      counting += 1
-    }
+    is_worked = overtime.any(spell => includes(spell.hatches, hatch))
+    is_stopped = current.any(
+      stoppage => exceptions.has(stoppage.cause)
+        and includes(stoppage.hatches, hatch)
+        and not (is_worked and stoppage.cause.is_day_off())
+    )
+    if not is_stopped { counting += 1 }
   }
 
   counting
 }
 
-spec fn is_held(current: [Stoppage], exceptions: [Cause], hatch: Int) -> Bool {
+spec fn is_held(
+  current: [Stoppage],
+  overtime: [Overtime],
+  exceptions: [Cause],
+  hatch: Int,
+) -> Bool {
   any stoppage in current {
-    exceptions.has(stoppage.cause) and (stoppage.hatches.size == 0 or stoppage.hatches.has(hatch))
+    exceptions.has(stoppage.cause)
+      and (stoppage.hatches.size == 0 or stoppage.hatches.has(hatch))
+      and not (stoppage.cause is :holiday | :sunday
+        and any spell in overtime { spell.hatches.size == 0 or spell.hatches.has(hatch) })
   }
 }
 
-fn Stoppage.holds(self, hatch: Int) -> Bool { @hatches.is_empty() or @hatches.has(hatch) }
+fn includes(hatches: [Int], hatch: Int) -> Bool { hatches.is_empty() or hatches.has(hatch) }
 
-// Returns the first minute after `now` at which a stoppage begins or ends, or the cargo completes.
+// Returns the first minute after `now` at which a stoppage or overtime begins or ends, or the cargo
+// completes.
 fn next_change(call: Call, now: Minute) -> Minute {
   require now < call.completed
   claim now < result <= call.completed
   claim every stoppage in call.stoppages {
     not (now < stoppage.from < result) and not (now < stoppage.to < result)
+  }
+
+  claim every spell in call.overtime {
+    not (now < spell.from < result) and not (now < spell.to < result)
   }
 
   var change = call.completed
@@ -207,21 +278,28 @@ fn next_change(call: Call, now: Minute) -> Minute {
     if now < stoppage.to < change { change = stoppage.to }
   }
 
+  for spell in call.overtime {
+    if now < spell.from < change { change = spell.from }
+    if now < spell.to < change { change = spell.to }
+  }
+
   change
 }
 
 // Names every stoppage, even those that don't stop the clock, since a reader will look for them.
-fn describe(current: [Stoppage], exceptions: [Cause], counting: Int, hatches: Int) -> Text {
-  if current.is_empty() { return "time counts" }
-  labels = current
-    .map(stoppage => {
-      if exceptions.has(stoppage.cause) {
-        stoppage.label
-      } else {
-        "{stoppage.label} (not excepted)"
-      }
-    })
-    .join(" + ")
+// Overtime comes after them.
+fn describe(
+  current: [Stoppage],
+  overtime: [Overtime],
+  exceptions: [Cause],
+  counting: Int,
+  hatches: Int,
+) -> Text {
+  if current.is_empty() and overtime.is_empty() { return "time counts" }
+  stopped = current.map(stoppage => {
+    if exceptions.has(stoppage.cause) { stoppage.label } else { "{stoppage.label} (not excepted)" }
+  })
 
+  labels = (stopped + overtime.map(spell => spell.label)).join(" + ")
   if 0 < counting < hatches { "{labels}: {counting}/{hatches} counts" } else { labels }
 }

@@ -102,3 +102,35 @@ test "one more stoppage never raises the bill, and a repeated one changes nothin
   expect with_extra <= count(drawn_call(drawn), terms, allowance).demurrage
   expect with_extra == count(drawn_call([extra] + drawn + [extra]), terms, allowance).demurrage
 }
+
+fn overtime(from: Minute, to: Minute, hatches: List<Int> = []) -> Overtime {
+  Overtime { from, to, hatches, label: "overtime" }
+}
+
+// Counts a call that works from minute 0 to 100, with every exception applying throughout.
+fn worked(stoppages: List<Stoppage>, spells: List<Overtime>, allowance: Int) -> List<Text> {
+  always = Rules { hatches: 4, exceptions: Cause.all, exceptions_on_demurrage: Cause.all }
+  call = Call { arrived: 0, completed: 100, sailed: 120, stoppages, overtime: spells }
+  count(call, always, allowance).lines
+    .map(line => "{line.from}: {line.allowance + line.demurrage}, {line.remark}")
+}
+
+test "a hatch on overtime counts once through a day off, until the cargo is completed" {
+  cause = each(Cause.holiday, Cause.sunday)
+  spells = [overtime(10, 30, [1, 2]), overtime(20, 110, [2, 3])]
+  expect worked([stop(cause, 0, 90)], spells, each(0, 1000)) == [
+    "0: 0, {cause.name}",
+    "10: 2, {cause.name} + overtime: 2/4 counts",
+    "20: 3, {cause.name} + overtime + overtime: 3/4 counts",
+    "30: 2, {cause.name} + overtime: 2/4 counts",
+    "90: 4, overtime",
+    "100: 0, cargo completed",
+  ]
+}
+
+test "overtime doesn't count through any other excepted stoppage" {
+  cause = each(Cause.rain, Cause.breakdown, Cause.strike, Cause.notice)
+  stoppages = [stop(:sunday, 0, 100), stop(cause, 0, 100, [1])]
+  expect worked(stoppages, [overtime(0, 100)], each(0, 1000))[0]
+    == "0: 3, sunday + {cause.name} + overtime: 3/4 counts"
+}

@@ -511,3 +511,29 @@ test "busy voyages with working weeks match the model" with scenarios {
     model.working_voyage(each(model.Season.all), each(model.Harbour.all), each(model.Sharing.all))
   )
 }
+
+test "a remark lists notice, holidays by date, the weekend, logged stoppages and then overtime"
+    with scenarios {
+  week =
+    `"weekend": "Fri 12:00 to Mon 08:00", "holiday_hours": "17:00 to 08:00", "unless_used": true`
+  with_sample(() => {
+    printed = report_at_volos(
+      [(`"work_ends_notice": true`, `"work_ends_notice": false`), (`"GR"`, "\"GR\", {week}")],
+      [
+        "2027-12-25 18:00,arrived,",
+        "2027-12-25 18:00,work started,",
+        "2027-12-25 18:00,overtime began,3",
+        "2027-12-25 18:00,strike began,",
+        "2027-12-25 19:00,overtime ended,3",
+        "2027-12-25 19:00,strike ended,",
+        "2027-12-25 19:00,notice tendered,",
+        "2027-12-25 19:00,cargo completed,",
+        "2027-12-25 19:00,sailed,",
+      ],
+    )
+    expect printed.contains(
+      "  awaiting notice + Christmas Day + Second Day of Christmas + weekend"
+        + " + strike (not excepted) + overtime at hatch 3\n"
+    )
+  })
+}

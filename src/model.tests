@@ -130,6 +130,7 @@ pub data Week {
   weekend: Weekend? = none,
   holiday_hours: Times? = none,
   office_hours: Office? = none,
+  unless_used: Bool = false,
 }
 
 fn Week.json(self) -> Text {
@@ -140,8 +141,13 @@ fn Week.json(self) -> Text {
 
   if @holiday_hours is some(it) { text.add(", \"holiday_hours\": \"{it.show()}\"") }
   if @office_hours is some(it) { text.add(", \"office_hours\": \"{it.show()}\"") }
+  if @unless_used { text.add(`, "unless_used": true`) }
   text
 }
+
+// Overtime that begins so long after work has started. Its hatches are as a Stop's.
+pub data Shift { hatches: Hatches, after: Length, length: Length }
+pub type Shifts = List<Shift> where it.size <= 3
 
 pub data Stay {
   harbour: Harbour,
@@ -154,6 +160,7 @@ pub data Stay {
   lingers: Length,   // after the last other event
   stops: Stops,
   week: Week = Week {},
+  shifts: Shifts = [],
 }
 
 // When an exception applies.
@@ -187,8 +194,21 @@ fn Voyage.excepts(self, cause: Cause, left: Int) -> Bool {
 fn Stop.from(self) -> Int { @after.total() }
 fn Stop.to(self) -> Int { @after.total() + @length.total() }
 
-fn Stop.named(self, hatches: Int) -> List<Int> {
-  Set.of(@hatches.map(hatch => Int(hatch) % hatches + 1)).keys().sorted()
+fn Stop.named(self, hatches: Int) -> List<Int> { wrapped(@hatches, hatches) }
+
+fn Shift.from(self, stay: Stay) -> Int { stay.started.total() + @after.total() }
+fn Shift.to(self, stay: Stay) -> Int { @from(stay) + @length.total() }
+
+fn wrapped(drawn: [u8], hatches: Int) -> List<Int> {
+  Set.of(drawn.map(hatch => Int(hatch) % hatches + 1)).keys().sorted()
+}
+
+fn place(named: [Int]) -> Text {
+  match named.size {
+    0 => ""
+    1 => " at hatch {named[0]}"
+    else => " at hatches {spaced(named)}"
+  }
 }
 
 fn spaced(numbers: [Int]) -> Text { numbers.map(number => "{number}").join(" ") }
@@ -198,7 +218,8 @@ fn Stay.completed(self) -> Int {
 }
 
 fn Stay.sailed(self) -> Int {
-  max(@completed(), @stops.map(stop => stop.to()).max() else 0) + @lingers.total()
+  ends = @stops.map(stop => stop.to()) + @shifts.map(shift => shift.to(self))
+  max(@completed(), ends.max() else 0) + @lingers.total()
 }
 
 pub fn Voyage.arrival(self, at: Int) -> Int {
@@ -240,6 +261,12 @@ pub fn Voyage.events_csv(self) -> Text {
       events.push((stop.to(), "{stop.cause.name} ended,{spaced(stop.named(@hatches))}"))
     }
 
+    for shift in stay.shifts {
+      named = spaced(wrapped(shift.hatches, @hatches))
+      events.push((shift.from(stay), "overtime began,{named}"))
+      events.push((shift.to(stay), "overtime ended,{named}"))
+    }
+
     events.push((stay.sailed(), "sailed,"))
     harbour = stay.harbour
     for (after, words) in events.sorted_by(event => event.0) {
@@ -260,7 +287,7 @@ pub fn Voyage.by_new(self) -> List<List<Counted>> {
   @count((at, arrival, now, left) => @new_minute(@stays[at], arrival, effective[at], now, left))
 }
 
-// The same, with the old counter's two faults, and with no working week.
+// The same, with the old counter's two faults, and with no working week or overtime.
 pub fn Voyage.by_old(self) -> List<List<Counted>> {
   @count((at, arrival, now, left) => @old_minute(@stays[at], arrival, now, left))
 }
@@ -357,16 +384,14 @@ fn Voyage.going_on(
   for (cause, name) in stay.days_off(arrival + now) { found.push((cause, name, [])) }
   for stop in stay.stops.filter(it => it.from() <= now < it.to()) {
     named = stop.named(@hatches)
-    place = match named.size {
-      0 => ""
-      1 => " at hatch "
-      else => " at hatches "
-    }
-
-    found.push((stop.cause, "{stop.cause.name}{place}{spaced(named)}", named))
+    found.push((stop.cause, "{stop.cause.name}{place(named)}", named))
   }
 
   found
+}
+
+fn Voyage.or_all(self, named: [Int]) -> List<Int> {
+  if named.is_empty() { List.filled_by(@hatches, at => at + 1) } else { named }
 }
 
 fn Voyage.new_minute(
@@ -377,17 +402,25 @@ fn Voyage.new_minute(
   now: Int,
   left: Int,
 ) -> (Int, Text) {
-  var idle = Set<Int>(), is_ship_idle = false, names = List<Text>()
+  var idle = Set<Int>(), on_overtime = Set<Int>(), names = List<Text>()
+  for shift in stay.shifts {
+    if not stay.week.unless_used or now < shift.from(stay) or now >= shift.to(stay) { continue }
+    named = wrapped(shift.hatches, @hatches)
+    names.push("overtime{place(named)}")
+    on_overtime.extend(@or_all(named))
+  }
+
   for (cause, name, hatches) in @going_on(stay, arrival, effective, now) {
     if @excepts(cause, left) {
       names.push(name)
-      if hatches.is_empty() { is_ship_idle = true } else { idle.extend(hatches) }
+      is_day_off = cause == :holiday or cause == :sunday
+      idle.extend(@or_all(hatches).filter(hatch => not (is_day_off and on_overtime.has(hatch))))
     } else {
       names.push("{name} (not excepted)")
     }
   }
 
-  working = if is_ship_idle { 0 } else { @hatches - idle.size }
+  working = @hatches - idle.size
   var remark = if names.is_empty() { "time counts" } else { names.sorted().join(" + ") }
   if working != 0 and working != @hatches { remark.add(": {working}/{@hatches} counts") }
   (working, remark)
@@ -477,7 +510,7 @@ fn under(hours: Int, edit rng: random.Rng) -> Length {
   Length { hours: rng.below(hours), minutes: rng.below(60) }
 }
 
-// The same crowded voyage, with each term of the working week at most of its ports.
+// The same crowded voyage, with overtime, and each term of the working week at most of its ports.
 pub fn working_voyage(season: Season, first: Harbour, sharing: Sharing) -> Voyage {
   var voyage = busy_voyage(season, first, sharing)
   var rng = random.new(u64(1000 + Int(season) * 100 + Int(first) * 10 + Int(sharing)))
@@ -493,6 +526,13 @@ pub fn working_voyage(season: Season, first: Harbour, sharing: Sharing) -> Voyag
     if is_likely(edit rng) {
       stay.week.office_hours = Office.of(Times { from: times[0], to: times[1] })
     }
+
+    stay.week.unless_used = is_likely(edit rng)
+    stay.shifts = List.filled_by(3, _ => Shift {
+      hatches: List.filled_by(rng.below(4), _ => u8(rng.below(12))),
+      after: under(37, edit rng),
+      length: under(18, edit rng),
+    })
   }
 
   voyage

@@ -37,6 +37,7 @@ pub data Port {
   weekend: Weekend? = none,           // takes Sunday's place
   holiday_hours: Hours? = none,       // from the day before a calendar holiday to the day after
   office_hours: OfficeHours? = none,  // when notice can take effect
+  unless_used: Bool = false,          // whether overtime counts on a day off
 }
 
 pub Port is Json { null_is_none = false }

@@ -69,7 +69,7 @@ test "terms with no ports are refused" {
 fn refusal_with(field: Str) -> Text { refusal(`"IT",`, "\"IT\", {field},") }
 
 test "a term of the working week in any other form is refused by name" {
-  name = each("weekend", "holiday_hours", "office_hours")
+  name = each("weekend", "holiday_hours", "office_hours", "unless_used")
   value = each("null", "17", `""`, `"true"`, "[]", "\{}")
   expect refusal_with("\"{name}\": {value}").starts_with("\"ports[1].{name}\": ")
 }
