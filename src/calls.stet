@@ -102,12 +102,8 @@ spec fn are_dates_of(
   if port.holiday_hours is some(hours) {
     first.day_number() <= clock.date(from).day_number()
       and last.day_number() >= clock.date(to).day_number()
-      and (if first.plus_days(-1) is some(date) {
-        hours.around(clock, date).1 <= from
-      } else {
-        true
-      })
-      and (if last.plus_days(1) is some(date) { hours.around(clock, date).0 >= to } else { true })
+      and (if first.plus_days(-1) is some(date) { hours.around(clock, date).1 <= from })
+      and (if last.plus_days(1) is some(date) { hours.around(clock, date).0 >= to })
   } else {
     first == clock.date(from) and last == clock.date(to)
   }
@@ -177,7 +173,14 @@ pub fn leg(visit: Visit, terms: Terms) -> Leg {
   arrived = visit.time_of(:arrived)
   completed = visit.time_of(:completed)
   others = days_off(visit) + visit.stoppages
-  stoppages = notice(visit, takes_effect(visit, others), terms.work_ends_notice) + others
+  effective = takes_effect(visit, others)
+  stoppages = notice(visit, effective, terms.work_ends_notice) + others
+
+  // The waits that were just added don't shut the office.
+  prove every minute: Int {
+    is_in_effect(visit, stoppages, minute) == (effective <= minute)
+  }
+
   var call = Call { arrived, completed, sailed: visit.time_of(:sailed), stoppages }
   if visit.port.unless_used { call.overtime = visit.overtime }
   Leg { call, allowed: visit.port.allowance.minutes }
@@ -217,15 +220,24 @@ fn notice(visit: Visit, effective: Minute, work_ends_notice: Bool) -> List<Stopp
 // hasn't by then. A day off shuts the office whether or not it's excepted, and whatever its
 // hatches.
 fn takes_effect(visit: Visit, stoppages: [Stoppage]) -> Minute {
+  claim visit.times.get(:tendered) is some(at) and at <= result
+  claim every minute: Int { is_in_effect(visit, stoppages, minute) == (result <= minute) }
+
   tendered = visit.time_of(:tendered)
   office = visit.port.office_hours else return tendered
   shut = nights(office, visit.port.time_zone, tendered, visit.time_of(:completed))
     + stoppages.filter(it => it.cause.is_day_off()).map(it => Span { from: it.from, to: it.to })
-  first_outside(shut, tendered)
+  effective = first_outside(shut, tendered)
+  prove is_open(office, visit, stoppages, effective)
+  effective
 }
 
 // Returns the holidays by date, and then the Sundays or weekends, which is their order in a remark.
 fn days_off(visit: Visit) -> List<Stoppage> {
+  claim if succeeds {
+    every stoppage in result { stoppage.cause is :holiday | :sunday }
+  }
+
   port = visit.port
   (arrived, completed) = (visit.time_of(:arrived), visit.time_of(:completed))
   (first, last) = calendar_dates(port, arrived, completed)
@@ -243,6 +255,8 @@ fn days_off(visit: Visit) -> List<Stoppage> {
 // Returns the first and the last date on which a day off could bear on this time. It takes in no
 // more than that, since the calendar refuses a date that it doesn't cover.
 fn calendar_dates(port: Port, from: Minute, to: Minute) -> (time.Date, time.Date) {
+  claim are_dates_of(port, from, to, result.0, result.1)
+
   clock = port.time_zone
   var first = clock.date(from), last = clock.date(to)
   if port.holiday_hours is some(hours) {

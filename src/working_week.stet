@@ -25,8 +25,14 @@ pub fn first_outside(spans: [Span], from: Minute) -> Minute {
   claim result >= from and not is_within(spans, result)
   claim every minute in from..result { is_within(spans, minute) }
 
+  sorted = spans.sorted_by(span => span.from)
   var first = from
-  for span in spans.sorted_by(span => span.from) {
+  for at, span in sorted {
+    // A span that's been passed can't hold a later `first`, since it began before the one that
+    // moved `first` there, and so was already over.
+    invariant first >= from and every minute in from..first { is_within(spans, minute) }
+    invariant every done in 0..at { not (sorted[done].from <= first < sorted[done].to) }
+
     if span.from <= first < span.to { first = span.to }
   }
 
