@@ -20,7 +20,8 @@ That prints [sample/report.txt](sample/report.txt), which ends:
 The exit code is 0 whether or not the counters agree. It's 1 if the terms or the log are refused, 2
 for a wrong argument or a file that can't be read, 3 if output was lost, and 4 if the old counter fails.
 
-**The terms** are JSON, as in [sample/terms.json](sample/terms.json). Every field is required.
+**The terms** are JSON, as in [sample/terms.json](sample/terms.json). Every field is required,
+apart from a port's [working week](#the-working-week).
 
 | Field | Meaning |
 |-|-|
@@ -34,7 +35,7 @@ for a wrong argument or a file that can't be read, 3 if output was lost, and 4 i
 | `ports` | In order of calling: `name`, `country`, `time_zone`, `allowance` and `notice_period`. |
 
 The calendar has the national holidays of CY, DE, GR and IT, from 2000 to 2099, with one list for all
-years. Log any other as a local `holiday`.
+years. Log any other as a local `holiday`. **Italy's 4 October isn't in it, and has to be logged.**
 
 **The log** is CSV in order of time, as in [sample/events.csv](sample/events.csv). Times are local to
 the port, and have every digit, as in `2026-04-08 06:00`. Each call has `arrived`, `notice tendered`,
@@ -42,29 +43,61 @@ the port, and have every digit, as in `2026-04-08 06:00`. Each call has `arrived
 A stoppage is `rain`, `breakdown`, `strike` or a local `holiday`, followed by `began` or `ended`. Both
 of its events name the same hatches, or none for the whole ship.
 
+Overtime is logged in the same way, with `overtime began` and `overtime ended`, and is refused if it
+begins before `work started`.
+
+## The working week
+Each port may have any of these four fields. [test/cases](test/cases) has examples, with their reports.
+
+| Field | Meaning |
+|-|-|
+| `"weekend": "Fri 17:00 to Mon 08:00"` | Every week, from the first time until the second next comes round. Days are `Mon` to `Sun`. At this port `sunday` in either list of exceptions means the weekend, and a Sunday outside it is a working day. |
+| `"holiday_hours": "17:00 to 08:00"` | Each calendar holiday runs from the first time on the day before to the second on the day after, even if its own date is outside the call. A logged holiday lasts as logged. |
+| `"office_hours": "08:00 to 17:00"` | Notice takes effect in the first minute from its tender that's within these hours, and outside the weekend (or Sunday) and every holiday, logged ones too, excepted or not. Until then the ship is under notice, `awaiting office hours`. Whatever cuts the notice period short also ends that wait. |
+| `"unless_used": true` | No weekend, Sunday or holiday stops the clock of a hatch that's on overtime, before or on demurrage. Excepted rain, breakdown, strike and notice still do, and overtime doesn't open the office. Without this, overtime is checked and then ignored. |
+
+Times have every digit, from `00:00` to `24:00`. A span includes its start and not its end, and each
+end falls when the port's clock first reaches or passes that time. A value in any other form is
+refused, and so are a weekend whose ends are the same moment of the week, and office hours that don't
+open before they close.
+
+A remark lists notice, the calendar's holidays by date, Sunday or the weekend, the logged stoppages and
+then overtime, as in `weekend + overtime at hatches 1 2: 2/5 counts`. The old counter isn't told of the
+working week or of overtime, so what they change shows among the disagreements.
+
 ## What's proved
 The proofs cover every input, but don't show that the command finishes, or that it never panics.
 
 **The log.** Given the events of a log that's accepted:
 - There's one call for each port in the terms, in their order, with the times that were logged.
-- In each minute, a hatch has as many stoppages of a kind as have begun and not ended.
+- In each minute, a hatch has as many stoppages of a kind as have begun and not ended. The same
+  goes for its spells of overtime.
 
 Turning the rows into events, and which logs are accepted, are only tested.
 
 **Notice and days off.** Given those calls:
-- Notice holds the whole ship from arrival until a full period after it's tendered. It ends sooner
+- Notice holds the whole ship from arrival until a full period after it takes effect. It ends sooner
   only when the cargo is completed, or when work starts under `work_ends_notice`.
-- Meanwhile no allowance is used. Nothing is charged either, unless the allowance is gone and
-  `exceptions_on_demurrage` lacks `notice`.
-- The calendar is asked about each port's own country and dates, and its days follow that port's
-  clock. Apart from notice, a hatch has a stoppage just when the log or the calendar gives it one.
+- It takes effect when it's tendered, or with `office_hours`, in the first minute from then that's
+  outside the office's nights and every day off, logged or not, excepted or not.
+- Under notice no allowance is used, even on overtime. Nothing is charged either, unless the
+  allowance is gone and `exceptions_on_demurrage` lacks `notice`.
+- The calendar is asked about each port's own country and dates, and about a date next to those if
+  `holiday_hours` would stretch it into the cargo's time. Its days follow that port's clock and hours.
+- Apart from notice, a hatch has a stoppage just when the log, the calendar or the weekend gives it
+  one. A port with a weekend has no Sundays.
+- The log's overtime is counted at a port with `unless_used`, and none is at any other.
 
-What the calendar answers, and when a clock's days begin, are only tested.
+What the calendar answers, when a clock reaches a time, and finding the weekends and the office's
+nights are only tested.
 
-**The new counter.** Given each call's times and stoppages:
+**The new counter.** Given each call's times, stoppages and overtime:
 - Every minute from arrival to sailing is on exactly one line of the statement.
 - Until the cargo is completed, a hatch counts in a minute exactly when no excepted stoppage holds
-  it, however many overlap. After that, nothing counts.
+  it, however many overlap. A day off doesn't hold a hatch that's on overtime. After the cargo,
+  nothing counts.
+- Overtime adds at most one hatch to a minute's count for each hatch that's on it, and never one that
+  excepted rain, breakdown, strike or notice holds.
 - No demurrage is charged while allowance is left, and the allowance is never overdrawn.
 - In a minute that begins with no allowance, only `exceptions_on_demurrage` can stop the clock.
 - Each port starts with exactly the allowance that `sharing` gives it, and the voyage never uses
@@ -84,6 +117,8 @@ Putting those figures on the page, each in its row and column, is only tested.
 **The command.**
 - The new count has the terms' own exceptions and sharing, and is made before the old counter is
   asked anything. The new statement and the new side of the disagreements are laid out from it.
+- The old counter is never sent an overtime event. That the working week doesn't change its
+  statement is only tested.
 - The old counter's statement for a port is accepted just when it has each minute from arrival to
   sailing exactly once, in order.
 - If the old counter reports a failure or its statement is refused, no statement is printed and the
@@ -100,10 +135,11 @@ exit codes, and the rest of how the command hands each step's results to the nex
 
 - **Every printed time, figure and remark** is compared with a model that goes a minute at a time
   (src/model.tests and src/audit.tests). Its voyages have up to three ports in the four countries, 1
-  to 100 hatches, odd minutes and cents, local holidays and both changes of the clocks.
+  to 100 hatches, odd minutes and cents, local holidays, working weeks, overtime and both changes of
+  the clocks. The order of the names in a remark is checked by examples.
 - **The calendar** is compared with each country's full list for 2026, and with Easter in every
   year. Those lists catch a change, but haven't been checked against an official source.
-- **The two counters** agree when no stoppages overlap.
+- **The two counters** agree when no stoppages overlap and no port has a working week.
 
 A call's counting time grows with the square of its events. One with 40,000 takes several seconds,
 and one with 80,000 half a minute. Each line names every stoppage that's going on, so the report grows
