@@ -1,11 +1,16 @@
 # Notes
 
 ## Open questions
-None.
+**Should a shift stop the clock on demurrage?** The shifting ticket says that a shift stops the clock,
+with nothing in the terms. But SPEC.md and rule 4 say that once the allowance has run out, only an
+exception that the contract lists can, and the ticket doesn't lift that. So rule 4 is kept: a shift on
+demurrage is charged, and shows as `shifting (not excepted)`. If some contracts let it off, should
+`exceptions_on_demurrage` accept `shifting`, as it does `notice`? If all do, rule 4 has to change.
 
 ## Rules that must always hold
 1. Every minute that my ship is in port is on the statement exactly once.
 2. A hatch that is idle for two reasons is let off once, and stays let off until both have ended.
+   That holds when one of them is a shift.
 3. Nobody pays demurrage while they have allowance left.
 4. In a minute that begins with no allowance, only an exception that the contract says still applies
    stops the clock.
@@ -14,17 +19,19 @@ None.
    difference between the bills.
 7. Nothing that the old counter says changes the new statement.
 8. Overtime makes a hatch count once at most, only while that hatch is worked, and never through
-   excepted rain, breakdown, strike or notice.
+   excepted rain, breakdown, strike, shifting or notice.
 9. The old counter's statement is what it would be without the ports' working weeks and the log's
-   overtime.
+   overtime and shifting.
+10. A shift uses none of the allowance, at any hatch, even one that's on overtime.
 
 ## Other rules
 - The allowance doesn't run from arrival until the notice period is over. That period starts when
-  notice takes effect, and runs through rain and days off.
+  notice takes effect, and runs through rain, shifts and days off.
 - Notice takes effect when it's tendered. At a port with `office_hours`, it waits for the first minute
   within them that's outside the weekend (or Sunday) and every holiday, excepted or not. A logged
-  holiday shuts the office even if it names only some hatches, and overtime doesn't open it. Whatever
-  cuts the notice period short also ends this wait, even if the office never opens.
+  holiday shuts the office even if it names only some hatches, overtime doesn't open it, and a shift
+  doesn't shut it. Whatever cuts the notice period short also ends this wait, even if the office never
+  opens.
 - A ship that arrives on demurrage gets a notice period only if `exceptions_on_demurrage` lists
   `notice`. That also holds at a port that is allowed no time. So one minute left in a shared
   allowance earns the whole notice period, and none earns nothing.
@@ -32,6 +39,8 @@ None.
 - An excepted stoppage stops the clock even if work went on. But at a port with `unless_used`, no
   weekend, Sunday or holiday stops a hatch that's on overtime. Other ports check overtime and ignore it.
 - Overtime is paired as stoppages are, and can't begin before `work started`.
+- Shifting is paired and checked as stoppages are, at any time from arrival to sailing, and can't name
+  hatches. It's excepted while allowance is left. The terms can't list it, so it's charged on demurrage.
 - A day off runs from local midnight to midnight, unless the port's `weekend` takes Sunday's place, or
   its `holiday_hours` stretch each calendar holiday into the days before and after.
 - Each country has one list of holidays for all years. It doesn't follow changes in the law, so
@@ -41,7 +50,8 @@ None.
 - A span of the working week includes its start and not its end. Each end falls when the port's clock
   first reaches or passes that time.
 - Remarks list notice, the calendar's holidays by date, Sunday or the weekend, the logged stoppages,
-  and then overtime. Stoppages, and spells of overtime, are each in the order that they ended.
+  and then overtime. Stoppages, with shifts among them, and spells of overtime are each in the order
+  that they ended.
 - The minute in which the allowance runs out isn't split. It keeps the allowance's exceptions, and
   what it counts beyond the allowance is demurrage.
 - The terms choose which way unused time passes: not at all, forward only, or both ways. Time saved
