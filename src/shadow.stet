@@ -53,7 +53,7 @@ fn replay(visits: [Visit], terms: Terms) -> List<Timesheet> {
     notice_period: port.notice_period.minutes,
   })
 
-  var counter = Counter.open(ports, terms.rules(), terms.sharing, terms.work_ends_notice)
+  var counter = Counter.open(ports, terms.listed_rules(), terms.sharing, terms.work_ends_notice)
   var sheets = List<Timesheet>()
   for visit in visits {
     for event in visit.events {

@@ -42,6 +42,16 @@ pub data Port {
 
 pub Port is Json { null_is_none = false }
 
+// What the terms may list as stopping the clock.
+pub table Exception | cause: Cause {
+  notice            | :notice
+  holiday           | :holiday
+  sunday            | :sunday
+  rain              | :rain
+  breakdown         | :breakdown
+  strike            | :strike
+}
+
 // Only a port's working week may be left out, since any other term that was forgotten would change
 // the bill unnoticed.
 pub data Terms is Json {
@@ -50,25 +60,50 @@ pub data Terms is Json {
   currency: Text,
   demurrage_per_day: DailyRate,
   work_ends_notice: Bool,  // "unless sooner commenced"
-  exceptions: List<Cause>,
-  exceptions_on_demurrage: List<Cause>,
+  exceptions: List<Exception>,
+  exceptions_on_demurrage: List<Exception>,
   sharing: Sharing,
   ports: List<Port>,  // in the order that they're called at
 }
   where not ports.is_empty(), "must list a port",
-    exceptions_on_demurrage.all(cause => cause == :notice or exceptions.has(cause)),
+    exceptions_on_demurrage.all(it => it == :notice or exceptions.has(it)),
     "has something in exceptions_on_demurrage that isn't in exceptions"
 
 pub fn read(source: [u8]) -> Terms { json.decode_strict<Terms>(source) }
 
+// Says that one of these exceptions is for that cause.
+spec fn lists(exceptions: [Exception], cause: Cause) -> Bool {
+  match cause {
+    :notice => exceptions.has(:notice)
+    :holiday => exceptions.has(:holiday)
+    :sunday => exceptions.has(:sunday)
+    :rain => exceptions.has(:rain)
+    :breakdown => exceptions.has(:breakdown)
+    :strike => exceptions.has(:strike)
+  }
+}
+
+// Returns the rules with only the exceptions that the terms list.
+pub fn Terms.listed_rules(self) -> Rules {
+  Rules {
+    hatches: @hatches,
+    exceptions: @exceptions.map(it => it.cause),
+    exceptions_on_demurrage: @exceptions_on_demurrage.map(it => it.cause),
+  }
+}
+
 // The allowance never runs before the notice period is over, so the terms needn't list that.
 pub fn Terms.rules(self) -> Rules {
-  claim result.hatches == @hatches and result.exceptions_on_demurrage == @exceptions_on_demurrage
+  claim result.hatches == @hatches
   claim every cause: Cause {
-    result.exceptions.has(cause) == (cause == :notice or @exceptions.has(cause))
+    result.exceptions.has(cause) == (cause == :notice or lists(@exceptions, cause))
   }
 
-  var exceptions = copy @exceptions
-  exceptions.push_unique(:notice)
-  Rules { hatches: @hatches, exceptions, exceptions_on_demurrage: @exceptions_on_demurrage }
+  claim every cause: Cause {
+    result.exceptions_on_demurrage.has(cause) == lists(@exceptions_on_demurrage, cause)
+  }
+
+  var rules = @listed_rules()
+  rules.exceptions.push_unique(:notice)
+  rules
 }

@@ -13,6 +13,11 @@ test "the sample's terms are read" {
   expect terms.rules().exceptions == [:holiday, :sunday, :rain, :breakdown, :notice]
 }
 
+test "each exception stops the clock for the cause of that name" {
+  exception = each(Exception.all)
+  expect exception.cause.name == exception.name
+}
+
 test "a period reads back" (period: Period) { expect Period.read("{period}") == period }
 
 test "a period needs hours and two digits of minutes" {
