@@ -171,6 +171,11 @@ test "work ends the wait for office hours if the terms say that it ends notice" 
   ]
 }
 
+test "a shift doesn't shut the office, and the notice period runs through it" {
+  events: List<Text> = ["04 07:00,shifting began,", "04 10:15,shifting ended,"]
+  expect notice_with("", "04 06:00", events) == notice_with("", "04 06:00")
+}
+
 test "overtime doesn't open the office" {
   events: List<Text> = ["10 09:00,overtime began,", "10 16:00,overtime ended,"]
   expect notice_with(`, "unless_used": true`, "10 08:00", events)[0]

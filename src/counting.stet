@@ -2,7 +2,7 @@
 // can't be deducted twice, and the end of one can't restart a hatch that another still holds.
 import ./timesheet { Line, Minute, Timesheet, max_hatches }
 
-pub type Cause = notice | holiday | sunday | rain | breakdown | strike
+pub type Cause = notice | holiday | sunday | rain | breakdown | strike | shifting
 
 pub fn Cause.is_day_off(self) -> Bool { self is :holiday | :sunday }
 

@@ -129,7 +129,7 @@ test "a hatch on overtime counts once through a day off, until the cargo is comp
 }
 
 test "overtime doesn't count through any other excepted stoppage" {
-  cause = each(Cause.rain, Cause.breakdown, Cause.strike, Cause.notice)
+  cause = each(Cause.rain, Cause.breakdown, Cause.strike, Cause.notice, Cause.shifting)
   stoppages = [stop(:sunday, 0, 100), stop(cause, 0, 100, [1])]
   expect worked(stoppages, [overtime(0, 100)], each(0, 1000))[0]
     == "0: 3, sunday + {cause.name} + overtime: 3/4 counts"

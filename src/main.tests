@@ -75,6 +75,29 @@ test "overtime shows nowhere at a port whose terms don't count it" with scenario
   })
 }
 
+test "a shift that names hatches is refused" with scenarios {
+  scenarios.run(main, autostart: false, files: cases, () => {
+    events = scenarios.read_file("shifting/events.csv") else panic("there's no such case")
+    write_file("bad", events.replace("began,", "began,2").replace("ended,", "ended,2"))
+    expect run_command("shifting/terms.json bad")
+      == failure(1, "bad: line 4: shifting can't name hatches, since the whole ship moves")
+  })
+}
+
+// It falls inside rain on a holiday too.
+test "a shift in time that's already let off changes only the new counter's remarks"
+    with scenarios {
+  with_sample(() => {
+    rain = "Volos,2026-04-10 09:00,rain began,\n"
+    rows = "{rain}Volos,2026-04-10 10:00,shifting began,\nVolos,2026-04-10 11:00,shifting ended,\n"
+    write_file("events", sample_events.replace(rain, rows))
+    printed = run_command("terms events").stdout
+    expect printed.cut_text("NEW COUNTER").0 == sample_report.cut_text("NEW COUNTER").0
+    expect printed.contains("  Good Friday + shifting + rain\n")
+    expect amount(printed, "New counter's bill") == "28,800.00"
+  })
+}
+
 test "bad input prints no statement, and says where it's wrong" with scenarios {
   with_sample(() => {
     expect run_command("terms nothing") == failure(2, `"nothing": no such file or folder`)
@@ -210,6 +233,31 @@ fn report_at_volos(edits: [(Str, Str)], events: [Str]) -> Text {
 fn amount(printed: Str, label: Str) -> Text? {
   line = try printed.lines().first_where(it => it.starts_with(label))
   try line.cut_last(' ').1
+}
+
+// NOTES.md asks the owner about this.
+test "a shift on demurrage is charged, since the contract doesn't except it" with scenarios {
+  (allowance, shifting, bill) = each(
+    ("0:00", "shifting (not excepted)", "4,500.00"),
+    ("2:00", "shifting (not excepted)", "3,000.00"),  // runs out just as the shift begins
+    ("2:01", "shifting", "1,112.50"),
+  )
+  with_sample(() => {
+    printed = report_at_volos(
+      [("48:00", allowance)],
+      [
+        "2027-02-02 06:00,arrived,",
+        "2027-02-02 06:00,notice tendered,",
+        "2027-02-02 06:00,work started,",
+        "2027-02-02 08:00,shifting began,",
+        "2027-02-02 10:30,shifting ended,",
+        "2027-02-02 12:00,cargo completed,",
+        "2027-02-02 12:00,sailed,",
+      ],
+    )
+    expect printed.contains("  {shifting}\n")
+    expect amount(printed, "New counter's bill") == bill
+  })
 }
 
 test "both counters charge for all 25 hours of the day that the clocks go back" with scenarios {

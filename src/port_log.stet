@@ -31,6 +31,8 @@ pub data Event { at: Minute, happening: Happening, hatches: List<Int> }
 
 pub fn Event.is_overtime(self) -> Bool { @happening is :overtime_began | :overtime_ended }
 
+pub fn Happening.is_shifting(self) -> Bool { self is :began(:shifting) | :ended(:shifting) }
+
 // What the log says of one call. The stoppages and the overtime are its events, paired up.
 pub data Visit {
   port: Port,
@@ -251,6 +253,9 @@ fn parse_event(row: Row, port: Port, hatch_count: Int) -> Event {
   at = port.time_zone.parse(row.time) catch e { fail Refusal { reason: e.message } }
   happening = parse_happening(row.event)
     else fail Refusal { reason: "'{row.event}' isn't an event" }
+  if happening.is_shifting() and not row.hatches.is_blank() {
+    fail Refusal { reason: "shifting can't name hatches, since the whole ship moves" }
+  }
 
   var hatches = List<Int>()
   for word in row.hatches.words() {
@@ -271,7 +276,7 @@ fn parse_event(row: Row, port: Port, hatch_count: Int) -> Event {
 }
 
 // Notice periods and Sundays are worked out, and not logged. A local holiday may be logged.
-const logged_causes: List<Cause> = [:rain, :breakdown, :strike, :holiday]
+const logged_causes: List<Cause> = [:rain, :breakdown, :strike, :holiday, :shifting]
 
 fn parse_happening(words: Str) -> Happening? {
   for milestone in Milestone.all {

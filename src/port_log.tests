@@ -125,3 +125,38 @@ test "overtime that begins before work has started is refused, even in the same 
   expect refusal(row, "{row.cut_last(',').0},overtime began,\n{row}")
     == "{line}: 'work started' has to come before 'overtime began'"
 }
+
+// Returns the sample's row for this event at Volos, followed by more events in the same minute.
+fn row_and(event: Str, more: [Str]) -> (Text, Text) {
+  row = sample.lines().first_where(it => it.contains(event)) else panic("not in the sample")
+  start = row.cut_text(event).0
+  (row, row + more.map(it => "\n{start}{it}").join(""))
+}
+
+test "the ship may shift at any time in port, any number of times" {
+  event = each("arrived", "notice tendered", "work started", "rain began", "cargo completed")
+  (began, ended) = ("shifting began,", "shifting ended,")
+  (was, now) = row_and(event, [began, ended, began, began, ended, ended])
+  shifts = read_edited(was, now)[0].stoppages.filter(it => it.cause == :shifting)
+  expect shifts.map(it => it.label) == ["shifting", "shifting", "shifting"]
+}
+
+fn refusal_after(event: Str, more: [Str]) -> Text {
+  (was, now) = row_and(event, more)
+  refusal(was, now)
+}
+
+test "shifting at sea, or without both of its ends, is refused, even after the cargo" {
+  expect refusal("arrived", "shifting began") == "2: the ship hasn't arrived yet"
+  expect refusal_after("rain began", ["shifting ended,"]) == "7: no shifting has begun"
+  expect refusal_after("cargo completed", ["shifting ended,"]) == "12: no shifting has begun"
+  expect refusal_after("cargo completed", ["shifting began,"])
+    == "13: the shifting of Sat 11 Apr 11:00 hasn't ended"
+}
+
+test "neither end of a shift can name hatches, whether or not the ship has them" {
+  hatches = each("2", "1 2 3 4 5", "6", "all")
+  reason = "shifting can't name hatches, since the whole ship moves"
+  expect refusal_after("arrived", ["shifting began,{hatches}", "shifting ended,"]) == "3: {reason}"
+  expect refusal_after("arrived", ["shifting began,", "shifting ended,{hatches}"]) == "4: {reason}"
+}

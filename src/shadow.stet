@@ -57,7 +57,7 @@ fn replay(visits: [Visit], terms: Terms) -> List<Timesheet> {
   var sheets = List<Timesheet>()
   for visit in visits {
     for event in visit.events {
-      if not event.is_overtime() { counter.receive(event) }
+      if not event.is_overtime() and not event.happening.is_shifting() { counter.receive(event) }
     }
 
     sheet = checked(counter.lines(), visit.time_of(:arrived), visit.time_of(:sailed))

@@ -42,7 +42,7 @@ pub data Port {
 
 pub Port is Json { null_is_none = false }
 
-// What the terms may list as stopping the clock.
+// What the terms may list as stopping the clock. That's every cause but shifting.
 pub table Exception | cause: Cause {
   notice            | :notice
   holiday           | :holiday
@@ -80,6 +80,7 @@ spec fn lists(exceptions: [Exception], cause: Cause) -> Bool {
     :rain => exceptions.has(:rain)
     :breakdown => exceptions.has(:breakdown)
     :strike => exceptions.has(:strike)
+    :shifting => false
   }
 }
 
@@ -92,11 +93,12 @@ pub fn Terms.listed_rules(self) -> Rules {
   }
 }
 
-// The allowance never runs before the notice period is over, so the terms needn't list that.
+// The allowance never runs before the notice period is over, or while the ship is shifting, so the
+// terms needn't list those. On demurrage, only what they list stops the clock.
 pub fn Terms.rules(self) -> Rules {
   claim result.hatches == @hatches
   claim every cause: Cause {
-    result.exceptions.has(cause) == (cause == :notice or lists(@exceptions, cause))
+    result.exceptions.has(cause) == (cause is :notice | :shifting or lists(@exceptions, cause))
   }
 
   claim every cause: Cause {
@@ -105,5 +107,6 @@ pub fn Terms.rules(self) -> Rules {
 
   var rules = @listed_rules()
   rules.exceptions.push_unique(:notice)
+  rules.exceptions.push(:shifting)
   rules
 }

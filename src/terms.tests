@@ -10,7 +10,7 @@ test "the sample's terms are read" {
   expect terms.demurrage_per_day == 18_000 and terms.sharing == :carry_forward
   expect terms.ports.map(port => "{port.time_zone} {port.allowance.minutes}")
     == ["Europe/Athens 2880", "Europe/Rome 1440"]
-  expect terms.rules().exceptions == [:holiday, :sunday, :rain, :breakdown, :notice]
+  expect terms.rules().exceptions == [:holiday, :sunday, :rain, :breakdown, :notice, :shifting]
 }
 
 test "each exception stops the clock for the cause of that name" {
@@ -89,4 +89,9 @@ test "office hours have to open before they close, and holiday hours needn't" {
 
 test "overtime isn't an exception" {
   expect refusal(`"rain"`, `"overtime"`) == refusal(`"rain"`, `"drizzle"`)
+}
+
+test "the terms can't list shifting" {
+  expect refusal(`"rain"`, `"shifting"`) == refusal(`"rain"`, `"drizzle"`)
+  expect refusal(`["breakdown"]`, `["shifting"]`) == refusal(`["breakdown"]`, `["drizzle"]`)
 }
