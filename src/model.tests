@@ -146,8 +146,8 @@ fn Week.json(self) -> Text {
 }
 
 // Overtime that begins so long after work has started. Its hatches are as a Stop's.
-pub data Shift { hatches: Hatches, after: Length, length: Length }
-pub type Shifts = List<Shift> where it.size <= 3
+pub data Spell { hatches: Hatches, after: Length, length: Length }
+pub type Spells = List<Spell> where it.size <= 3
 
 pub data Stay {
   harbour: Harbour,
@@ -160,7 +160,7 @@ pub data Stay {
   lingers: Length,   // after the last other event
   stops: Stops,
   week: Week = Week {},
-  shifts: Shifts = [],
+  spells: Spells = [],
 }
 
 // When an exception applies.
@@ -196,8 +196,8 @@ fn Stop.to(self) -> Int { @after.total() + @length.total() }
 
 fn Stop.named(self, hatches: Int) -> List<Int> { wrapped(@hatches, hatches) }
 
-fn Shift.from(self, stay: Stay) -> Int { stay.started.total() + @after.total() }
-fn Shift.to(self, stay: Stay) -> Int { @from(stay) + @length.total() }
+fn Spell.from(self, stay: Stay) -> Int { stay.started.total() + @after.total() }
+fn Spell.to(self, stay: Stay) -> Int { @from(stay) + @length.total() }
 
 fn wrapped(drawn: [u8], hatches: Int) -> List<Int> {
   Set.of(drawn.map(hatch => Int(hatch) % hatches + 1)).keys().sorted()
@@ -218,7 +218,7 @@ fn Stay.completed(self) -> Int {
 }
 
 fn Stay.sailed(self) -> Int {
-  ends = @stops.map(stop => stop.to()) + @shifts.map(shift => shift.to(self))
+  ends = @stops.map(stop => stop.to()) + @spells.map(spell => spell.to(self))
   max(@completed(), ends.max() else 0) + @lingers.total()
 }
 
@@ -261,10 +261,10 @@ pub fn Voyage.events_csv(self) -> Text {
       events.push((stop.to(), "{stop.cause.name} ended,{spaced(stop.named(@hatches))}"))
     }
 
-    for shift in stay.shifts {
-      named = spaced(wrapped(shift.hatches, @hatches))
-      events.push((shift.from(stay), "overtime began,{named}"))
-      events.push((shift.to(stay), "overtime ended,{named}"))
+    for spell in stay.spells {
+      named = spaced(wrapped(spell.hatches, @hatches))
+      events.push((spell.from(stay), "overtime began,{named}"))
+      events.push((spell.to(stay), "overtime ended,{named}"))
     }
 
     events.push((stay.sailed(), "sailed,"))
@@ -403,9 +403,9 @@ fn Voyage.new_minute(
   left: Int,
 ) -> (Int, Text) {
   var idle = Set<Int>(), on_overtime = Set<Int>(), names = List<Text>()
-  for shift in stay.shifts {
-    if not stay.week.unless_used or now < shift.from(stay) or now >= shift.to(stay) { continue }
-    named = wrapped(shift.hatches, @hatches)
+  for spell in stay.spells {
+    if not stay.week.unless_used or now < spell.from(stay) or now >= spell.to(stay) { continue }
+    named = wrapped(spell.hatches, @hatches)
     names.push("overtime{place(named)}")
     on_overtime.extend(@or_all(named))
   }
@@ -528,7 +528,7 @@ pub fn working_voyage(season: Season, first: Harbour, sharing: Sharing) -> Voyag
     }
 
     stay.week.unless_used = is_likely(edit rng)
-    stay.shifts = List.filled_by(3, _ => Shift {
+    stay.spells = List.filled_by(3, _ => Spell {
       hatches: List.filled_by(rng.below(4), _ => u8(rng.below(12))),
       after: under(37, edit rng),
       length: under(18, edit rng),
