@@ -560,6 +560,13 @@ test "busy voyages with working weeks match the model" with scenarios {
   )
 }
 
+test "busy voyages with shifts match the model" with scenarios {
+  set_time_limit(120s)
+  check_against_model(
+    model.shifting_voyage(each(model.Season.all), each(model.Harbour.all), each(model.Sharing.all))
+  )
+}
+
 test "a remark lists notice, holidays by date, the weekend, logged stoppages and then overtime"
     with scenarios {
   week =

@@ -149,6 +149,10 @@ fn Week.json(self) -> Text {
 pub data Spell { hatches: Hatches, after: Length, length: Length }
 pub type Spells = List<Spell> where it.size <= 3
 
+// The whole ship moves, so long after arrival.
+pub data Shift { after: Length, length: Length }
+pub type Shifts = List<Shift> where it.size <= 3
+
 pub data Stay {
   harbour: Harbour,
   allowed: Length,
@@ -161,6 +165,7 @@ pub data Stay {
   stops: Stops,
   week: Week = Week {},
   spells: Spells = [],
+  shifts: Shifts = [],
 }
 
 // When an exception applies.
@@ -199,6 +204,9 @@ fn Stop.named(self, hatches: Int) -> List<Int> { wrapped(@hatches, hatches) }
 fn Spell.from(self, stay: Stay) -> Int { stay.started.total() + @after.total() }
 fn Spell.to(self, stay: Stay) -> Int { @from(stay) + @length.total() }
 
+fn Shift.from(self) -> Int { @after.total() }
+fn Shift.to(self) -> Int { @after.total() + @length.total() }
+
 fn wrapped(drawn: [u8], hatches: Int) -> List<Int> {
   Set.of(drawn.map(hatch => Int(hatch) % hatches + 1)).keys().sorted()
 }
@@ -218,7 +226,9 @@ fn Stay.completed(self) -> Int {
 }
 
 fn Stay.sailed(self) -> Int {
-  ends = @stops.map(stop => stop.to()) + @spells.map(spell => spell.to(self))
+  ends = @stops.map(stop => stop.to())
+    + @spells.map(spell => spell.to(self))
+    + @shifts.map(shift => shift.to())
   max(@completed(), ends.max() else 0) + @lingers.total()
 }
 
@@ -267,6 +277,11 @@ pub fn Voyage.events_csv(self) -> Text {
       events.push((spell.to(stay), "overtime ended,{named}"))
     }
 
+    for shift in stay.shifts {
+      events.push((shift.from(), "shifting began,"))
+      events.push((shift.to(), "shifting ended,"))
+    }
+
     events.push((stay.sailed(), "sailed,"))
     harbour = stay.harbour
     for (after, words) in events.sorted_by(event => event.0) {
@@ -287,7 +302,7 @@ pub fn Voyage.by_new(self) -> List<List<Counted>> {
   @count((at, arrival, now, left) => @new_minute(@stays[at], arrival, effective[at], now, left))
 }
 
-// The same, with the old counter's two faults, and with no working week or overtime.
+// The same, with the old counter's two faults, and with no working week, overtime or shifting.
 pub fn Voyage.by_old(self) -> List<List<Counted>> {
   @count((at, arrival, now, left) => @old_minute(@stays[at], arrival, now, left))
 }
@@ -420,6 +435,12 @@ fn Voyage.new_minute(
     }
   }
 
+  // A shift holds every hatch. But no contract lists it, so it can't stop the clock on demurrage.
+  for _ in stay.shifts.filter(it => it.from() <= now < it.to()) {
+    names.push(if left > 0 { "shifting" } else { "shifting (not excepted)" })
+    if left > 0 { idle.extend(@or_all([])) }
+  }
+
   working = @hatches - idle.size
   var remark = if names.is_empty() { "time counts" } else { names.sorted().join(" + ") }
   if working != 0 and working != @hatches { remark.add(": {working}/{@hatches} counts") }
@@ -533,6 +554,18 @@ pub fn working_voyage(season: Season, first: Harbour, sharing: Sharing) -> Voyag
       after: under(37, edit rng),
       length: under(18, edit rng),
     })
+  }
+
+  voyage
+}
+
+// The same again, with shifts.
+pub fn shifting_voyage(season: Season, first: Harbour, sharing: Sharing) -> Voyage {
+  var voyage = working_voyage(season, first, sharing)
+  var rng = random.new(u64(2000 + Int(season) * 100 + Int(first) * 10 + Int(sharing)))
+  for edit stay in voyage.stays {
+    stay.shifts =
+      List.filled_by(3, _ => Shift { after: under(37, edit rng), length: under(8, edit rng) })
   }
 
   voyage
