@@ -1,7 +1,7 @@
 // Gathers all that can stop the clock in a call: the notice period, the days off and the log's
 // stoppages.
 import time
-import ./counting { Call, Cause, Stoppage, is_right }
+import ./counting { Call, Cause, Stoppage, is_right, unexcused }
 import ./holidays { DayOff, Holidays }
 import ./port_log { Milestone, Visit }
 import ./terms { Port, Terms }
@@ -198,7 +198,32 @@ pub proof fn notice_is_free(line: Line, call: Call, terms: Terms, minute: Int) {
   claim if left > 0 or terms.exceptions_on_demurrage.has(:notice) { line.demurrage == 0 }
 }
 
-// The notice period runs by the clock on the wall, through rain and holidays.
+// **A shift costs no allowance,** whatever the terms say, whatever else is going on and whichever
+// hatches are on overtime. While any is left, it isn't charged for either.
+pub proof fn shifting_uses_no_allowance(line: Line, call: Call, terms: Terms, minute: Int) {
+  spec left = line.left - line.allowance * (minute - line.from)
+
+  require is_right(line, call, terms.rules(), minute), left >= 0
+  require every hatch: Int { is_stopped(call.stoppages, :shifting, hatch, minute) }
+
+  claim line.allowance == 0
+  claim if left > 0 { line.demurrage == 0 }
+}
+
+// **A shift doesn't stop demurrage.** With no allowance left, just the same hatches are
+// charged for as would be without it.
+pub proof fn shifting_leaves_demurrage_running(line: Line, call: Call, terms: Terms, minute: Int) {
+  spec rules = terms.rules()
+  spec others = call.stoppages.filter(it => it.cause != :shifting)
+
+  require is_right(line, call, rules, minute), minute < call.completed
+  require line.left - line.allowance * (minute - line.from) == 0
+
+  claim line.demurrage
+    == unexcused(others, call.overtime, rules.exceptions_on_demurrage, rules.hatches, minute)
+}
+
+// The notice period runs by the clock on the wall, through rain, shifts and holidays.
 fn notice(visit: Visit, effective: Minute, work_ends_notice: Bool) -> List<Stoppage> {
   latest = visit.time_of(if work_ends_notice { :started } else { :completed })
   tendered = min(visit.time_of(:tendered), latest)

@@ -152,10 +152,10 @@ pub proof fn overtime_counts_only_what_is_worked(
   claim counted <= hatches.count(hatch => not is_idle(call.stoppages, exceptions, hatch, minute))
 }
 
-// Says that excepted rain, breakdown, strike or notice holds the hatch.
+// Says that excepted rain, breakdown, strike, shifting or notice holds the hatch.
 spec fn is_idle(stoppages: [Stoppage], exceptions: [Cause], hatch: Int, minute: Int) -> Bool {
   any stoppage in stoppages {
-    stoppage.cause is :rain | :breakdown | :strike | :notice
+    stoppage.cause is :rain | :breakdown | :strike | :shifting | :notice
       and exceptions.has(stoppage.cause)
       and stoppage.from <= minute < stoppage.to
       and (stoppage.hatches.size == 0 or stoppage.hatches.has(hatch))

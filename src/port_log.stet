@@ -107,11 +107,17 @@ spec fn has_logged_times(visit: Visit) -> Bool {
   }
 }
 
+// Says that each shift holds every hatch.
+spec fn shifts_whole_ship(visit: Visit) -> Bool {
+  every stoppage in visit.stoppages { stoppage.cause != :shifting or stoppage.hatches.size == 0 }
+}
+
 spec fn is_faithful(visit: Visit, port: Port?, unended: [Event]) -> Bool {
   port == visit.port
     and has_logged_times(visit)
     and is_paired(visit, unended)
     and is_overtime_paired(visit, unended)
+    and shifts_whole_ship(visit)
 }
 
 spec fn have_begun(unended: [Event], now: Int) -> Bool {
@@ -186,11 +192,13 @@ fn Reading.add(edit self, row: Row, terms: Terms) {
 
 fn Visit.record(edit self, event: Event, edit unended: List<Event>) {
   proved require has_logged_times(self), is_paired(self, unended), have_begun(unended, event.at)
-  proved require is_overtime_paired(self, unended)
+  proved require is_overtime_paired(self, unended), shifts_whole_ship(self)
+  proved require event.happening != :ended(:shifting) or event.hatches.size == 0
   claim @port == old @port
   claim if succeeds { has_logged_times(self) }
   claim if succeeds { is_paired(self, unended) and have_begun(unended, event.at) }
   claim if succeeds { is_overtime_paired(self, unended) }
+  claim if succeeds { shifts_whole_ship(self) }
 
   match event.happening {
     :reached(milestone) => @reach(milestone, event.at)
@@ -250,6 +258,10 @@ fn Event.label(self) -> Text {
 }
 
 fn parse_event(row: Row, port: Port, hatch_count: Int) -> Event {
+  claim if succeeds and result.happening is :began(:shifting) | :ended(:shifting) {
+    result.hatches.size == 0
+  }
+
   at = port.time_zone.parse(row.time) catch e { fail Refusal { reason: e.message } }
   happening = parse_happening(row.event)
     else fail Refusal { reason: "'{row.event}' isn't an event" }

@@ -36,9 +36,15 @@ pub fn count(visits: [Visit], terms: Terms) -> List<Timesheet> {
     fails
   }
 
-  // The old counter never knew of overtime, and isn't told.
+  // The old counter never knew of overtime or shifting, and isn't told.
   claim before OldCounter.receive(_, event) {
     event.happening is :reached(_) | :began(_) | :ended(_)
+      and event.happening != :began(:shifting)
+      and event.happening != :ended(:shifting)
+  }
+
+  claim before OldCounter.open(_, rules, _, _) {
+    not rules.exceptions.has(:shifting) and not rules.exceptions_on_demurrage.has(:shifting)
   }
 
   // A call panics if Python's process is lost, or if its answer doesn't fit its type.
