@@ -46,6 +46,17 @@ of its events name the same hatches, or none for the whole ship.
 Overtime is logged in the same way, with `overtime began` and `overtime ended`, and is refused if it
 begins before `work started`.
 
+**Shifting,** from the anchorage to a berth or between berths, is logged with `shifting began` and
+`shifting ended`. They're paired as a stoppage's events are, and may come any number of times between
+arrival and sailing. The whole ship moves, so a row that names hatches is refused.
+- A shift stops the allowance for every hatch, even one on overtime, with nothing in the terms. Its
+  remark is `shifting`, among the logged stoppages, as in `rain + shifting`.
+- **On demurrage a shift is charged,** and shows as `shifting (not excepted)`. Only
+  `exceptions_on_demurrage` stop the clock then, and the terms can't list shifting.
+- The notice period runs through a shift, which doesn't shut the office. After the cargo is completed,
+  a shift is checked and shows nowhere.
+- The old counter isn't told of shifting, so what it changes shows among the disagreements.
+
 ## The working week
 Each port may have any of these four fields. [test/cases](test/cases) has examples, with their reports.
 
@@ -54,7 +65,7 @@ Each port may have any of these four fields. [test/cases](test/cases) has exampl
 | `"weekend": "Fri 17:00 to Mon 08:00"` | Every week, from the first time until the second next comes round. Days are `Mon` to `Sun`. At this port `sunday` in either list of exceptions means the weekend, and a Sunday outside it is a working day. |
 | `"holiday_hours": "17:00 to 08:00"` | Each calendar holiday runs from the first time on the day before to the second on the day after, even if its own date is outside the call. A logged holiday lasts as logged. |
 | `"office_hours": "08:00 to 17:00"` | Notice takes effect in the first minute from its tender that's within these hours, and outside the weekend (or Sunday) and every holiday, logged ones too, excepted or not. Until then the ship is under notice, `awaiting office hours`. Whatever cuts the notice period short also ends that wait. |
-| `"unless_used": true` | No weekend, Sunday or holiday stops the clock of a hatch that's on overtime, before or on demurrage. Excepted rain, breakdown, strike and notice still do, and overtime doesn't open the office. Without this, overtime is checked and then ignored. |
+| `"unless_used": true` | No weekend, Sunday or holiday stops the clock of a hatch that's on overtime, before or on demurrage. Excepted rain, breakdown, strike, shifting and notice still do, and overtime doesn't open the office. Without this, overtime is checked and then ignored. |
 
 Times have every digit, from `00:00` to `24:00`. A span includes its start and not its end, and each
 end falls when the port's clock first reaches or passes that time. A value in any other form is
@@ -71,7 +82,8 @@ The proofs cover every input, but don't show that the command finishes, or that 
 **The log.** Given the events of a log that's accepted:
 - There's one call for each port in the terms, in their order, with the times that were logged.
 - In each minute, a hatch has as many stoppages of a kind as have begun and not ended. The same
-  goes for its spells of overtime.
+  goes for its shifts and its spells of overtime.
+- A shift holds the whole ship.
 
 Turning the rows into events, and which logs are accepted, are only tested.
 
@@ -97,7 +109,9 @@ nights are only tested.
   it, however many overlap. A day off doesn't hold a hatch that's on overtime. After the cargo,
   nothing counts.
 - Overtime adds at most one hatch to a minute's count for each hatch that's on it, and never one that
-  excepted rain, breakdown, strike or notice holds.
+  excepted rain, breakdown, strike, shifting or notice holds.
+- Whatever the terms, a minute of shifting uses no allowance, and isn't charged while any is left.
+  With none left, the same hatches are charged for as would be without the shift.
 - No demurrage is charged while allowance is left, and the allowance is never overdrawn.
 - In a minute that begins with no allowance, only `exceptions_on_demurrage` can stop the clock.
 - Each port starts with exactly the allowance that `sharing` gives it, and the voyage never uses
@@ -115,10 +129,11 @@ nights are only tested.
 Putting those figures on the page, each in its row and column, is only tested.
 
 **The command.**
-- The new count has the terms' own exceptions and sharing, and is made before the old counter is
-  asked anything. The new statement and the new side of the disagreements are laid out from it.
-- The old counter is never sent an overtime event. That the working week doesn't change its
-  statement is only tested.
+- The new count has the terms' own exceptions and sharing, with notice and shifting excepted while
+  allowance is left. It's made before the old counter is asked anything. The new statement and the new
+  side of the disagreements are laid out from it.
+- The old counter is never sent an overtime or a shifting event. That it's sent all the others, and
+  that the working week doesn't change its statement, are only tested.
 - The old counter's statement for a port is accepted just when it has each minute from arrival to
   sailing exactly once, in order.
 - If the old counter reports a failure or its statement is refused, no statement is printed and the
@@ -135,11 +150,12 @@ exit codes, and the rest of how the command hands each step's results to the nex
 
 - **Every printed time, figure and remark** is compared with a model that goes a minute at a time
   (src/model.tests and src/audit.tests). Its voyages have up to three ports in the four countries, 1
-  to 100 hatches, odd minutes and cents, local holidays, working weeks, overtime and both changes of
-  the clocks. The order of the names in a remark is checked by examples.
+  to 100 hatches, odd minutes and cents, local holidays, working weeks, overtime, shifts and both
+  changes of the clocks. The order of the names in a remark is checked by examples.
 - **The calendar** is compared with each country's full list for 2026, and with Easter in every
   year. Those lists catch a change, but haven't been checked against an official source.
-- **The two counters** agree when no stoppages overlap and no port has a working week.
+- **The two counters** agree when no stoppages overlap, the ship doesn't shift and no port has a working
+  week.
 
 A call's counting time grows with the square of its events. One with 40,000 takes several seconds,
 and one with 80,000 half a minute. Each line names every stoppage that's going on, so the report grows
