@@ -79,37 +79,43 @@ working week or of overtime, so what they change shows among the disagreements.
 ## What's proved
 The proofs cover every input, but don't show that the command finishes, or that it never panics.
 
+Each group of rules below is proved of one step of the work. **The printed report is only tested,** so
+no proof shows that every line, figure and remark reaches the page in its right place. Handing each
+step's results to the next is only tested too, apart from what's listed under "The command".
+
 **The log.** Given the events of a log that's accepted:
 - There's one call for each port in the terms, in their order, with the times that were logged.
 - In each minute, a hatch has as many stoppages of a kind as have begun and not ended. The same
   goes for its shifts and its spells of overtime.
 - A shift holds the whole ship.
 
-Turning the rows into events, and which logs are accepted, are only tested.
+It's only tested that each row becomes the right event, that none is dropped, and that the right logs
+are accepted.
 
 **Notice and days off.** Given those calls:
 - Notice holds the whole ship from arrival until a full period after it takes effect. It ends sooner
   only when the cargo is completed, or when work starts under `work_ends_notice`.
-- It takes effect when it's tendered, or with `office_hours`, in the first minute from then that's
-  outside the office's nights and every day off, logged or not, excepted or not.
+- Notice takes effect when it's tendered. With `office_hours`, it waits for the first minute in which the
+  office is open. Every day off shuts the office, even one that's logged or isn't excepted.
 - Under notice no allowance is used, even on overtime. Nothing is charged either, unless the
   allowance is gone and `exceptions_on_demurrage` lacks `notice`.
-- The calendar is asked about each port's own country and dates, and about a date next to those if
-  `holiday_hours` would stretch it into the cargo's time. Its days follow that port's clock and hours.
+- The calendar is asked about the port's own country, for each date from arrival until the cargo is
+  completed, and any other date that `holiday_hours` would stretch into that time.
+- The calendar's days off follow the port's own clock, and any `holiday_hours` stretch its holidays.
 - Apart from notice, a hatch has a stoppage just when the log, the calendar or the weekend gives it
   one. A port with a weekend has no Sundays.
 - The log's overtime is counted at a port with `unless_used`, and none is at any other.
 
-What the calendar answers, when a clock reaches a time, and finding the weekends and the office's
-nights are only tested.
+The calendar's answers are only tested. So is working out local times, which includes when each day,
+weekend and office day begins and ends.
 
 **The new counter.** Given each call's times, stoppages and overtime:
 - Every minute from arrival to sailing is on exactly one line of the statement.
 - Until the cargo is completed, a hatch counts in a minute exactly when no excepted stoppage holds
   it, however many overlap. A day off doesn't hold a hatch that's on overtime. After the cargo,
   nothing counts.
-- Overtime adds at most one hatch to a minute's count for each hatch that's on it, and never one that
-  excepted rain, breakdown, strike, shifting or notice holds.
+- Overtime makes a hatch count once at most, and only while that hatch is on it. It never does so
+  through excepted rain, breakdown, strike, shifting or notice.
 - Whatever the terms, a minute of shifting uses no allowance, and isn't charged while any is left.
   With none left, the same hatches are charged for as would be without the shift.
 - No demurrage is charged while allowance is left, and the allowance is never overdrawn.
@@ -126,18 +132,17 @@ nights are only tested.
   most half a cent for each cost or port's total that wasn't a whole number of cents.
 - A length of time becomes hours, minutes and seconds to the nearest second, with any number of hatches.
 
-Putting those figures on the page, each in its row and column, is only tested.
-
 **The command.**
-- The new count has the terms' own exceptions and sharing, with notice and shifting excepted while
-  allowance is left. It's made before the old counter is asked anything. The new statement and the new
-  side of the disagreements are laid out from it.
+- The new counter is given the terms' own exceptions and sharing. Notice and shifting are excepted
+  too, while allowance is left.
+- The new counter finishes before the old one is asked anything. The code that writes the report is
+  handed both counts unchanged, and the right way round.
 - The old counter is never sent an overtime or a shifting event. That it's sent all the others, and
   that the working week doesn't change its statement, are only tested.
-- The old counter's statement for a port is accepted just when it has each minute from arrival to
+- The old counter's statement for a port passes its check just when it has each minute from arrival to
   sailing exactly once, in order.
-- If the old counter reports a failure or its statement is refused, no statement is printed and the
-  exit code is 4. That a crash of its process does the same is only tested.
+- If the old counter reports a failure, no statement is printed and the exit code is 4. That the same
+  happens if it crashes, or if its statement fails that check, is only tested.
 
 ## What's checked on every run
 Nothing is proved of the Python. Its statement is refused unless it has each minute in port exactly
@@ -145,8 +150,7 @@ once, and so is a value that doesn't fit its type. A crash of the calendar ends 
 panic (exit code 101). Neither the calendar nor the old counter has a time limit.
 
 ## What's only tested
-Besides what's named above: reading the terms, local times, the old counter's arithmetic, the other
-exit codes, and the rest of how the command hands each step's results to the next.
+Besides what's named above: reading the terms, the old counter's arithmetic and the other exit codes.
 
 - **Every printed time, figure and remark** is compared with a model that goes a minute at a time
   (src/model.tests and src/audit.tests). Its voyages have up to three ports in the four countries, 1
@@ -155,7 +159,8 @@ exit codes, and the rest of how the command hands each step's results to the nex
 - **The calendar** is compared with each country's full list for 2026, and with Easter in every
   year. Those lists catch a change, but haven't been checked against an official source.
 - **The two counters** agree when no stoppages overlap, the ship doesn't shift and no port has a working
-  week.
+  week. A stoppage on a day off counts as an overlap. So does one that begins in the minute that another
+  ends, if the `began` row comes first.
 
 A call's counting time grows with the square of its events. One with 40,000 takes several seconds,
 and one with 80,000 half a minute. Each line names every stoppage that's going on, so the report grows
