@@ -61,3 +61,57 @@ In a scratch copy, five slips were made at once, and all 90 claims were still pr
 
 README.md called it proved that the first can't happen, and could be read so for the second. It named
 the gaps for the others, but away from the rules that they limit.
+
+## 2027-01-07, of f0c3404
+**No bug was found.** The code is as it was for the review above, so this one looked elsewhere.
+
+### What was tried
+All of it ran through the built program.
+- **Earlier versions.** 600 random voyages without shifts print just what fbed54f did, and 600 without
+  working weeks or overtime either print just what ec2581b did, as the two tickets require.
+- **The release.** 600 voyages with all of those print the same from `stet release` as from `stet build`,
+  and doubling each `began` and `ended` row leaves the new bill alone. The sample's report is the same
+  from a moved folder with a Greek name, through a link, with an empty environment, and 16 at a time.
+- **Zones and Easter.** In each of 598 zones, the counters agree on a call from 2000 to 2099. The printed
+  Easter Mondays match python-dateutil's in all four countries and all 100 years.
+- **Losing Python.** Its processes were killed before, during and after their work. The report was
+  whole or absent, and the exit code was 0 only if it was whole. Losing the old counter while it counts
+  gives 4. Killing the runtime's launcher before it's needed gives 101, and a missing
+  waiting-clock.foreign gives 2, each with a message. A paused counter is waited for, as README.md says.
+- **About 130 odd inputs:** a column of remarks, other encodings and separators, text after a time, ways
+  to write rates and hatches, and a working week at each end of the calendar and of the clock. None
+  caused a panic.
+
+### For the owner to decide
+Each of these is a slip in the input that puts a wrong amount on a bill, with exit code 0. None breaks
+a written rule. They're numbered on from the seven above.
+
+8. **Two ditto marks in a column of remarks hide the rows between them.** A column that the program
+   doesn't know is ignored, which README.md doesn't mention. With the sample's terms for Volos alone,
+   this log bills USD 16,500, and USD 10,500 without the two `"`:
+
+       port,time,event,hatches,remarks
+       Volos,2027-02-01 06:00,arrived,,
+       Volos,2027-02-01 06:00,notice tendered,,
+       Volos,2027-02-01 06:00,work started,,
+       Volos,2027-02-01 10:00,rain began,,heavy
+       Volos,2027-02-01 12:00,rain ended,,"
+       Volos,2027-02-02 08:00,rain began,,light
+       Volos,2027-02-02 16:00,rain ended,,"
+       Volos,2027-02-04 06:00,cargo completed,,
+       Volos,2027-02-04 06:00,sailed,,
+
+   The second shower is on neither statement, and "The counters agree." By CSV's rules it's part of one
+   quoted remark, so this isn't counted as a bug, and it takes a log that's typed by hand. Should other
+   columns be refused, or a cell that runs over several lines?
+9. **With such a column, hatches that are written with a comma can lose one.** Give the sample's log a
+   fifth column, even one with no name, and end both rows of its first breakdown with `2,3`. Only hatch 2
+   is let off, and the bill goes from USD 28,800 to 30,000. With four columns, those rows are refused.
+10. **A rate with a Greek thousands point is read as a thousandth of itself.** `18.000`, with or without
+    quotes, makes the sample's bill USD 28.80. The report's first line does show 18.00 a day. `18000.005`
+    is refused for having three digits after the point. Should `18.000` be too?
+11. **A wrong country or zone passes, and the report never shows the country.** NOTES.md names this gap.
+    A port in Europe/Rome that's allowed 24:00 and works from 2027-03-25 00:00 to 03-27 00:00 bills
+    USD 18,000 as `IT`. Left as `GR` from the port above it, it gets Independence Day and bills nothing.
+    Volos in `Etc/GMT-2`, working from then to 03-30 00:00, misses the change of the clocks, and bills
+    USD 36,000 for 35,250.
