@@ -215,7 +215,7 @@ test "a reader that goes away is reported" with scenarios {
 }
 
 // Runs the command with the sample's terms, edited, on a log of Volos alone.
-fn report_at_volos(edits: [(Str, Str)], events: [Str]) -> Text {
+fn run_at_volos(edits: [(Str, Str)], events: [Str]) -> CommandResult {
   var edited =
     sample_terms.lines().filter(line => not line.contains("Ravenna")).join("\n").replace("},", "}")
   for (was, now) in edits { edited = edited.replace(was, now) }
@@ -224,7 +224,11 @@ fn report_at_volos(edits: [(Str, Str)], events: [Str]) -> Text {
     "events",
     "port,time,event,hatches\n" + events.map(event => "Volos,{event}\n").join(""),
   )
-  outcome = run_command("terms events")
+  run_command("terms events")
+}
+
+fn report_at_volos(edits: [(Str, Str)], events: [Str]) -> Text {
+  outcome = run_at_volos(edits, events)
   expect outcome.exit_code == 0
   outcome.stdout
 }
@@ -233,6 +237,25 @@ fn report_at_volos(edits: [(Str, Str)], events: [Str]) -> Text {
 fn amount(printed: Str, label: Str) -> Text? {
   line = try printed.lines().first_where(it => it.starts_with(label))
   try line.cut_last(' ').1
+}
+
+const wrong_offset = "the offset must be the port's own at that time, or UTC's, as in Z or +00:00"
+
+test "a range of times isn't taken for an offset" with scenarios {
+  range = each("2027-02-04 12:00-12:30", "2027-02-03 23:00-00:00")
+  with_sample(() => {
+    outcome = run_at_volos(
+      [],
+      [
+        "2027-02-01 06:00,arrived,",
+        "2027-02-01 06:00,notice tendered,",
+        "2027-02-01 06:00,work started,",
+        "{range},cargo completed,",
+        "2027-02-05 08:00,sailed,",
+      ],
+    )
+    expect outcome == failure(1, "events: line 5: {wrong_offset}")
+  })
 }
 
 // NOTES.md asks the owner about this.
