@@ -23,6 +23,7 @@ demurrage is charged, and shows as `shifting (not excepted)`. If some contracts 
 9. The old counter's statement is what it would be without the ports' working weeks and the log's
    overtime and shifting.
 10. A shift uses none of the allowance, at any hatch, even one that's on overtime.
+11. In a log that's accepted, every time is given by the port's clock or by UTC.
 
 ## Other rules
 - The allowance doesn't run from arrival until the notice period is over. That period starts when
@@ -59,8 +60,7 @@ demurrage is charged, and shows as `shifting (not excepted)`. If some contracts 
 - Time that's been charged for at one port isn't also taken from the next port's allowance.
 - Real minutes are counted when the clocks change. A time that they skipped is refused, and so is one
   that they showed twice, unless it has its offset, as in `2026-10-25 03:30+02:00`.
-- An offset is taken at its word, even if the port's clocks didn't have it, so a log can be kept in
-  UTC. A port's zone isn't checked against its country.
+- A port's zone isn't checked against its country.
 - Events at the same minute happen in the log's order.
 - The log has to cover every port in the terms, and each stoppage has to end by the time of sailing.
 - A disagreement's cost is what it changes on the bill during that interval. Miscounted allowance

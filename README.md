@@ -43,6 +43,11 @@ the port, and have every digit, as in `2026-04-08 06:00`. Each call has `arrived
 A stoppage is `rain`, `breakdown`, `strike` or a local `holiday`, followed by `began` or `ended`. Both
 of its events name the same hatches, or none for the whole ship.
 
+A time may end with an offset. That has to be the one that the port's clocks had at that moment, or
+UTC's, as in `Z` or `+00:00`. Any other is refused, and so is `-00:00`, so a range such as `10:00-10:30`
+isn't taken for a time. At a port that's behind UTC, a range that ends with its own offset, such as
+`02:00-03:00` at UTC-3, can't be told from a time, and is read as one.
+
 Overtime is logged in the same way, with `overtime began` and `overtime ended`, and is refused if it
 begins before `work started`.
 

@@ -25,6 +25,7 @@ pub table BadTime | message: Str {
   too_late        | "that time is too far ahead"
   skipped         | "the port's clocks skipped that time"
   repeated        | "the port's clocks showed that time twice, so add its offset, as in 03:30+02:00"
+  wrong_offset    | "the offset must be the port's own at that time, or UTC's, as in Z or +00:00"
 }
 
 fn moment(minute: Minute) -> Moment { Moment.from_seconds(minute * 60) }
@@ -41,7 +42,8 @@ fn has_every_digit(text: Str) -> Bool {
   shape.starts_with("0000-00-00 00:00")
 }
 
-// Reads a local time, or a time with its own offset from UTC.
+// Reads a local time, or a time with the port's own offset or UTC's. Any other offset is a slip,
+// such as the range 10:00-10:30.
 pub fn PortClock.parse(self, text: Str) -> Minute {
   if not has_every_digit(text) { fail BadTime.malformed }
 
@@ -52,6 +54,17 @@ pub fn PortClock.parse(self, text: Str) -> Minute {
     :unique(only) => only
     :ambiguous(_, _) => fail BadTime.repeated
     :skipped(_, _) => fail BadTime.skipped
+  }
+
+  if parsed.offset is some(offset) {
+    // UTC has no minus sign, since 23:00-00:00 is a range.
+    is_right = if offset == 0 {
+      text.ends_with("Z") or text.contains("+")
+    } else {
+      offset == @time_zone.offset_at(at).seconds
+    }
+
+    if not is_right { fail BadTime.wrong_offset }
   }
 
   minute = whole_minute(at) else fail BadTime.too_early
@@ -179,16 +192,23 @@ test "a time that has lost a character is never read as another time" (minute: C
 }
 
 test "a time is refused if its offset takes the port's clock past the year 9999" {
-  clock = PortClock.read(each("Europe/Athens", "America/St_Johns")) else panic("that's a zone")
+  (name, late) =
+    each(("Europe/Athens", "9999-12-31 22:00Z"), ("America/St_Johns", "9999-12-31 20:30-03:30"))
+  clock = PortClock.read(name) else panic("that's a zone")
   expect clock.show(clock.parse("9999-12-31 20:29")) == "Fri 31 Dec 20:29"
-
-  late = each("9999-12-31 23:59-12:00", "9999-12-31 23:00-05:00")
   expect clock.parse(late) fails BadTime.too_late
+
+  foreign_offset = each("9999-12-31 23:59-12:00", "9999-12-31 23:00-05:00")
+  expect clock.parse(foreign_offset) fails BadTime.wrong_offset
 }
 
 test "a time on the last day is refused, or is shown as the moment that it was" {
-  clock = PortClock.read(each("Europe/Athens", "America/St_Johns")) else panic("that's a zone")
-  written = "9999-12-31 {each(0..24).zero_pad(2)}:58{each("", "Z", "-12:00", "+14:00")}"
+  (name, own) = each(("Europe/Athens", "+02:00"), ("America/St_Johns", "-03:30"))
+  clock = PortClock.read(name) else panic("that's a zone")
+  face = "9999-12-31 {each(0..24).zero_pad(2)}:58"
+  for wrong in ["-12:00", "+14:00"] { expect clock.parse(face + wrong) fails BadTime.wrong_offset }
+
+  written = face + each("", "Z", own)
   minute = clock.parse(written) catch :too_late { return }
   [_, day, _, shown] = clock.show(minute).words().list() else panic("a time has four words")
   expect clock.parse("9999-12-{day} {shown}") == minute
