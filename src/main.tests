@@ -214,12 +214,16 @@ test "a reader that goes away is reported" with scenarios {
   })
 }
 
-// Runs the command with the sample's terms, edited, on a log of Volos alone.
-fn run_at_volos(edits: [(Str, Str)], events: [Str]) -> CommandResult {
+// Returns the sample's terms for Volos alone, edited.
+fn terms_for_volos(edits: [(Str, Str)]) -> Text {
   var edited =
     sample_terms.lines().filter(line => not line.contains("Ravenna")).join("\n").replace("},", "}")
   for (was, now) in edits { edited = edited.replace(was, now) }
-  write_file("terms", edited)
+  edited
+}
+
+fn run_at_volos(edits: [(Str, Str)], events: [Str]) -> CommandResult {
+  write_file("terms", terms_for_volos(edits))
   write_file(
     "events",
     "port,time,event,hatches\n" + events.map(event => "Volos,{event}\n").join(""),
@@ -255,6 +259,38 @@ test "a range of times isn't taken for an offset" with scenarios {
       ],
     )
     expect outcome == failure(1, "events: line 5: {wrong_offset}")
+  })
+}
+
+const wrong_column = "the log can't have any column but port, time, event and hatches"
+
+test "a column of remarks, in which two ditto marks would hide a shower, is refused"
+    with scenarios {
+  with_sample(() => {
+    write_file("terms", terms_for_volos([]))
+    write_file(
+      "events",
+      """
+        port,time,event,hatches,remarks
+        Volos,2027-02-01 06:00,arrived,,
+        Volos,2027-02-01 06:00,notice tendered,,
+        Volos,2027-02-01 06:00,work started,,
+        Volos,2027-02-01 10:00,rain began,,
+        Volos,2027-02-01 12:00,rain ended,,"
+        Volos,2027-02-02 08:00,rain began,,
+        Volos,2027-02-02 16:00,rain ended,,"
+        Volos,2027-02-04 12:00,cargo completed,,
+        Volos,2027-02-05 08:00,sailed,,
+        """,
+    )
+    expect run_command("terms events") == failure(1, "events: line 1: {wrong_column}")
+  })
+}
+
+test "a nameless column, into which a comma would push a hatch, is refused" with scenarios {
+  with_sample(() => {
+    write_file("bad", sample_events.replace("\n", ",\n").replace("2 3,", "2,3"))
+    expect run_command("terms bad") == failure(1, "bad: line 1: {wrong_column}")
   })
 }
 
