@@ -160,3 +160,63 @@ test "neither end of a shift can name hatches, whether or not the ship has them"
   expect refusal_after("arrived", ["shifting began,{hatches}", "shifting ended,"]) == "3: {reason}"
   expect refusal_after("arrived", ["shifting began,", "shifting ended,{hatches}"]) == "4: {reason}"
 }
+
+type Remarks = List<u8> where it.size <= 2
+
+// How a clerk lays the log out. The four columns and any for remarks are sorted by these keys.
+data Layout { keys: [u8; 4], remarks: Remarks, are_remarks_named: Bool, is_spaced: Bool }
+
+// Returns the sample's header and rows, each as its cells.
+fn Layout.cells(self) -> List<List<Text>> {
+  keys = copy @keys[..] + @remarks
+  order = List.filled_by(keys.size, at => at).sorted_by(at => keys[at])
+  var rows = List<List<Text>>()
+  for number, line in sample.lines() {
+    var cells = line.split(',').map(cell => "{cell}")
+    for at in 0..@remarks.size {
+      cells.push(if number == 0 and @are_remarks_named { "remark {at}" } else { "" })
+    }
+
+    rows.push(order.map(at => cells[at]))
+  }
+
+  rows
+}
+
+fn Layout.text(self, rows: [List<Text>]) -> Text {
+  rows.map(cells => cells.join(if @is_spaced { " ,\t" } else { "," }) + "\n").join("")
+}
+
+// Returns none if the log is refused.
+fn events_in(text: Str, contract: Terms) -> List<List<Event>>? {
+  (read(text, contract) catch _ { return none }).map(visit => visit.events)
+}
+
+test "a log is accepted with its four columns in any order, and with no others" (layout: Layout) {
+  contract = terms.read(sample_terms)
+  expect events_in(layout.text(layout.cells()), contract)
+    == if layout.remarks.is_empty() { events_in(sample, contract) } else { none }
+}
+
+test "wherever two ditto marks or a stray comma fall, no row or hatch is lost" (layout: Layout) {
+  contract = terms.read(sample_terms)
+  rows = layout.cells()
+
+  // A comma between hatches takes the place of the one before the next cell.
+  var slips: List<Text> = [layout.text(rows).replace("2 3,", "2,3")]
+  for column in 0..rows[0].size {
+    for last in 0..rows.size {
+      for first in 0..last {
+        var marked = copy rows
+        marked[first][column] = `"`
+        marked[last][column] = `"`
+        slips.push(layout.text(marked))
+      }
+    }
+  }
+
+  whole = events_in(sample, contract)
+  for slip in slips {
+    if events_in(slip, contract) is some(events) { expect events == whole }
+  }
+}
