@@ -23,7 +23,8 @@ demurrage is charged, and shows as `shifting (not excepted)`. If some contracts 
 9. The old counter's statement is what it would be without the ports' working weeks and the log's
    overtime and shifting.
 10. A shift uses none of the allowance, at any hatch, even one that's on overtime.
-11. In a log that's accepted, every time is given by the port's clock or by UTC.
+11. In a log that's accepted, every row is read as an event, at a time given by the port's clock or
+    by UTC.
 
 ## Other rules
 - The allowance doesn't run from arrival until the notice period is over. That period starts when

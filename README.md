@@ -37,9 +37,10 @@ apart from a port's [working week](#the-working-week).
 The calendar has the national holidays of CY, DE, GR and IT, from 2000 to 2099, with one list for all
 years. Log any other as a local `holiday`. **Italy's 4 October isn't in it, and has to be logged.**
 
-**The log** is CSV in order of time, as in [sample/events.csv](sample/events.csv). Times are local to
-the port, and have every digit, as in `2026-04-08 06:00`. Each call has `arrived`, `notice tendered`,
-`work started`, `cargo completed` and `sailed`.
+**The log** is CSV in order of time, as in [sample/events.csv](sample/events.csv). Its columns are
+`port`, `time`, `event` and `hatches`, in any order. Any other is refused, even a nameless one, so keep
+remarks elsewhere. Times are local to the port, and have every digit, as in `2026-04-08 06:00`. Each call
+has `arrived`, `notice tendered`, `work started`, `cargo completed` and `sailed`.
 A stoppage is `rain`, `breakdown`, `strike` or a local `holiday`, followed by `began` or `ended`. Both
 of its events name the same hatches, or none for the whole ship.
 

@@ -56,6 +56,8 @@ data Refusal { reason: Text }
 
 data Row is csv.Csv { port: Text, time: Text, event: Text, hatches: Text }
 
+const padding = ascii_set(" \t")
+
 type Reading {
   visits: List<Visit> = [],
   current: Visit? = none,
@@ -143,7 +145,7 @@ pub fn read(text: Str, terms: Terms) -> List<Visit> {
       and every at, visit in result { is_faithful(visit, terms.ports[at], []) }
   }
 
-  var rows = csv.named_reader(text, ','), reading = Reading {}
+  var rows = open_rows(text), reading = Reading {}
   while rows.next() {
     // What will hold of the whole log holds after each row, allowing for the unended stoppages.
     invariant reading.is_sound(terms)
@@ -157,6 +159,20 @@ pub fn read(text: Str, terms: Terms) -> List<Visit> {
   }
 
   reading.visits
+}
+
+// Any other column would take in what's typed by mistake, such as the rows between two ditto marks.
+fn open_rows(text: Str) -> csv.Reader {
+  var rows = csv.named_reader(text, ',')
+  rows.rename_columns(name => name.trim_chars(padding))
+  if not rows.names.all(name => csv.column_names<Row>().has(name)) {
+    fail BadLog {
+      line: rows.line,
+      reason: "the log can't have any column but port, time, event and hatches",
+    }
+  }
+
+  rows
 }
 
 fn Reading.add(edit self, row: Row, terms: Terms) {

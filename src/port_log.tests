@@ -161,6 +161,17 @@ test "neither end of a shift can name hatches, whether or not the ship has them"
   expect refusal_after("arrived", ["shifting began,", "shifting ended,{hatches}"]) == "4: {reason}"
 }
 
+test "a header with any other column is refused as such, even if it repeats one of the four" {
+  header = "port,time,event,hatches"
+  other = each("{header},remarks", "{header},", ",{header}", "{header}, ,", "port,time,event,notes")
+  expect refusal(header, "\n{other}")
+    == "2: the log can't have any column but port, time, event and hatches"
+  expect read_edited(header, header + each(",time", ", time")) fails csv.ParseError {
+    line: 1,
+    kind: :duplicate_column,
+  }
+}
+
 type Remarks = List<u8> where it.size <= 2
 
 // How a clerk lays the log out. The four columns and any for remarks are sorted by these keys.
