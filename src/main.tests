@@ -294,6 +294,30 @@ test "a nameless column, into which a comma would push a hatch, is refused" with
   })
 }
 
+test "an Italian port that's left as GR is refused, and doesn't get Greek holidays" with scenarios {
+  with_sample(() => {
+    write_file("terms", sample_terms.replace(`"IT"`, `"GR"`))
+    write_file(
+      "events",
+      """
+        port,time,event,hatches
+        Volos,2027-02-01 06:00,arrived,
+        Volos,2027-02-01 06:00,notice tendered,
+        Volos,2027-02-01 06:00,work started,
+        Volos,2027-02-04 12:00,cargo completed,
+        Volos,2027-02-05 08:00,sailed,
+        Ravenna,2027-03-25 00:00,arrived,
+        Ravenna,2027-03-25 00:00,notice tendered,
+        Ravenna,2027-03-25 00:00,work started,
+        Ravenna,2027-03-27 00:00,cargo completed,
+        Ravenna,2027-03-27 00:00,sailed,
+        """,
+    )
+    expect run_command("terms events")
+      == failure(1, "terms: Ravenna is in Europe/Rome, so its country must be IT")
+  })
+}
+
 // NOTES.md asks the owner about this.
 test "a shift on demurrage is charged, since the contract doesn't except it" with scenarios {
   (allowance, shifting, bill) = each(
