@@ -1,3 +1,5 @@
+import tzdata
+
 const sample: Str = embed "../sample/terms.json"
 
 fn refusal(was: Str, now: Str) -> Text {
@@ -94,4 +96,29 @@ test "overtime isn't an exception" {
 test "the terms can't list shifting" {
   expect refusal(`"rain"`, `"shifting"`) == refusal(`"rain"`, `"drizzle"`)
   expect refusal(`["breakdown"]`, `["shifting"]`) == refusal(`["breakdown"]`, `["drizzle"]`)
+}
+
+// Nothing is known of any other zone.
+const known_zones: [(Str, Str)] = [
+  ("Europe/Athens", "GR"),
+  ("Europe/Rome", "IT"),
+  ("Europe/Berlin", "DE"),
+  ("Asia/Nicosia", "CY"),
+  ("Europe/Nicosia", "CY"),
+]
+
+test "any zone goes with any country, at any port, unless it's known to be another country's" {
+  (name, was) = each(
+    ("Volos", `"GR", "time_zone": "Europe/Athens"`),
+    ("Ravenna", `"IT", "time_zone": "Europe/Rome"`),
+  )
+  country = each("CY", "DE", "GR", "IT", "FR", "gr", "")
+  for time_zone in tzdata.names() {
+    answer = refusal(was, "\"{country}\", \"time_zone\": \"{time_zone}\"")
+    if known_zones.first_where(it => it.0 == time_zone) is some((_, own)) and own != country {
+      expect answer == "{name} is in {time_zone}, so its country must be {own}"
+    } else {
+      expect answer == "accepted"
+    }
+  }
 }
