@@ -61,7 +61,6 @@ demurrage is charged, and shows as `shifting (not excepted)`. If some contracts 
 - Time that's been charged for at one port isn't also taken from the next port's allowance.
 - Real minutes are counted when the clocks change. A time that they skipped is refused, and so is one
   that they showed twice, unless it has its offset, as in `2026-10-25 03:30+02:00`.
-- A port's zone isn't checked against its country.
 - Events at the same minute happen in the log's order.
 - The log has to cover every port in the terms, and each stoppage has to end by the time of sailing.
 - A disagreement's cost is what it changes on the bill during that interval. Miscounted allowance

@@ -37,6 +37,10 @@ apart from a port's [working week](#the-working-week).
 The calendar has the national holidays of CY, DE, GR and IT, from 2000 to 2099, with one list for all
 years. Log any other as a local `holiday`. **Italy's 4 October isn't in it, and has to be logged.**
 
+The terms are refused unless Europe/Athens goes with `GR`, Europe/Rome with `IT`, Europe/Berlin with
+`DE`, and Asia/Nicosia and Europe/Nicosia with `CY`. **Any other zone is taken at its word,** even one
+such as Europe/Vatican or Asia/Famagusta, so a wrong zone or country there still gives a wrong bill.
+
 **The log** is CSV in order of time, as in [sample/events.csv](sample/events.csv). Its columns are
 `port`, `time`, `event` and `hatches`, in any order. Any other is refused, even a nameless one, so keep
 remarks elsewhere. Times are local to the port, and have every digit, as in `2026-04-08 06:00`. Each call

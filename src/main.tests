@@ -108,7 +108,7 @@ test "bad input prints no statement, and says where it's wrong" with scenarios {
     write_file("bad", sample_events.replace("rain began", "fog"))
     expect run_command("terms bad") == failure(1, "bad: line 6: 'fog' isn't an event")
 
-    write_file("bad", sample_terms.replace(`"IT"`, `"FR"`))
+    write_file("bad", sample_terms.replace(`"IT"`, `"FR"`).replace("Europe/Rome", "Europe/Paris"))
     expect run_command("bad events")
       == failure(1, "the calendar for Ravenna: no calendar for FR, only for CY, DE, GR, IT")
   })

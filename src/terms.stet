@@ -69,7 +69,34 @@ pub data Terms is Json {
     exceptions_on_demurrage.all(it => it == :notice or exceptions.has(it)),
     "has something in exceptions_on_demurrage that isn't in exceptions"
 
-pub fn read(source: [u8]) -> Terms { json.decode_strict<Terms>(source) }
+// A port in any other zone is taken at its word.
+table country_of(time_zone: Str) -> Str? {
+  "Europe/Athens"                    => "GR"
+  "Europe/Rome"                      => "IT"
+  "Europe/Berlin"                    => "DE"
+  "Asia/Nicosia" or "Europe/Nicosia" => "CY"
+  _                                  => none
+}
+
+pub data WrongCountry { port: Text, time_zone: Text, expected: Text }
+
+pub WrongCountry is Shown {
+  fn text(self) -> Text {
+    "{@port} is in {@time_zone}, so its country must be {@expected}"
+  }
+}
+
+pub fn read(source: [u8]) -> Terms {
+  terms = json.decode_strict<Terms>(source)
+  for port in terms.ports {
+    time_zone = port.time_zone.text()
+    if country_of(time_zone) is some(expected) and port.country != expected {
+      fail WrongCountry { port: port.name, time_zone, expected }
+    }
+  }
+
+  terms
+}
 
 // Says that one of these exceptions is for that cause.
 spec fn lists(exceptions: [Exception], cause: Cause) -> Bool {
