@@ -318,6 +318,23 @@ test "an Italian port that's left as GR is refused, and doesn't get Greek holida
   })
 }
 
+test "a weekend that's written backwards, or lasts 96 hours, is refused" with scenarios {
+  weekend = each("Mon 08:00 to Fri 17:00", "Thu 08:00 to Mon 08:00")
+  with_sample(() => {
+    outcome = run_at_volos(
+      [(`"GR"`, "\"GR\", \"weekend\": \"{weekend}\"")],
+      [
+        "2027-02-01 06:00,arrived,",
+        "2027-02-01 06:00,notice tendered,",
+        "2027-02-01 06:00,work started,",
+        "2027-02-04 12:00,cargo completed,",
+        "2027-02-05 08:00,sailed,",
+      ],
+    )
+    expect outcome == failure(1, `terms: "ports[0].weekend": must be shorter than 96 hours`)
+  })
+}
+
 // NOTES.md asks the owner about this.
 test "a shift on demurrage is charged, since the contract doesn't except it" with scenarios {
   (allowance, shifting, bill) = each(
