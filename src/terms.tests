@@ -122,3 +122,32 @@ test "any zone goes with any country, at any port, unless it's known to be anoth
     }
   }
 }
+
+type MinuteOfWeek = Int where 0 <= it < 7 * 1440
+
+// Midnight may be written as the end of the day before.
+fn written(minute: Int, ends_day: Bool) -> Text {
+  is_24 = ends_day and minute % 1440 == 0
+  day = ["Mon", "Tue", "Wed", "Thu", "Fri", "Sat", "Sun"][
+    (minute / 1440 + if is_24 { 6 } else { 0 }) % 7
+  ]
+  "{day} {(if is_24 { 24 } else { minute / 60 % 24 }).zero_pad(2)}:{(minute % 60).zero_pad(2)}"
+}
+
+test "wherever in the week it begins, a weekend is accepted just when it's under 96 hours" (
+  start: MinuteOfWeek,
+  length: MinuteOfWeek,
+  ends_day: Bool,
+) {
+  for from in [Int(start), start - start % 1440] {
+    for minutes in [1, 96 * 60 - 1, 96 * 60, 96 * 60 + 1, 7 * 1440 - 1, max(length, 1)] {
+      weekend = "{written(from, ends_day)} to {written(from + minutes, ends_day)}"
+      expect refusal_with("\"weekend\": \"{weekend}\"")
+        == if minutes < 96 * 60 {
+          "accepted"
+        } else {
+          `"ports[1].weekend": must be shorter than 96 hours`
+        }
+    }
+  }
+}
