@@ -72,7 +72,7 @@ Each port may have any of these four fields. [test/cases](test/cases) has exampl
 
 | Field | Meaning |
 |-|-|
-| `"weekend": "Fri 17:00 to Mon 08:00"` | Every week, from the first time until the second next comes round. Days are `Mon` to `Sun`. At this port `sunday` in either list of exceptions means the weekend, and a Sunday outside it is a working day. |
+| `"weekend": "Fri 17:00 to Mon 08:00"` | Every week, from the first time until the second next comes round. Days are `Mon` to `Sun`. One of 96 hours or more, as written, is refused, since it's most likely backwards. At this port `sunday` in either list of exceptions means the weekend, and a Sunday outside it is a working day. |
 | `"holiday_hours": "17:00 to 08:00"` | Each calendar holiday runs from the first time on the day before to the second on the day after, even if its own date is outside the call. A logged holiday lasts as logged. |
 | `"office_hours": "08:00 to 17:00"` | Notice takes effect in the first minute from its tender that's within these hours, and outside the weekend (or Sunday) and every holiday, logged ones too, excepted or not. Until then the ship is under notice, `awaiting office hours`. Whatever cuts the notice period short also ends that wait. |
 | `"unless_used": true` | No weekend, Sunday or holiday stops the clock of a hatch that's on overtime, before or on demurrage. Excepted rain, breakdown, strike, shifting and notice still do, and overtime doesn't open the office. Without this, overtime is checked and then ignored. |

@@ -153,7 +153,8 @@ test "a logged holiday shuts the office, even at one hatch, and no other stoppag
 }
 
 test "the wait for an office that never opens ends with the cargo" {
-  expect notice_with(`, "weekend": "Mon 07:00 to Sun 18:00"`, "04 06:00")
+  events: List<Text> = ["04 06:00,holiday began,", "20 00:00,holiday ended,"]
+  expect notice_with("", "04 06:00", events)
     == ["awaiting office hours: Mon 04 Jan 06:00 to Wed 20 Jan 00:00"]
 }
 

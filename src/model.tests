@@ -118,7 +118,12 @@ fn Weekly.age(self, reading: Int) -> Int {
 
 fn Weekly.show(self) -> Text { "{@day.title} {@time.show()}" }
 
-pub data Weekend { from: Weekly, to: Weekly } where from.age(0) != to.age(0)
+// The terms refuse any other.
+fn is_weekend(from: Weekly, to: Weekly) -> Bool {
+  0 < (from.age(0) - to.age(0)).floor_mod(7 * 1440) < 96 * 60
+}
+
+pub data Weekend { from: Weekly, to: Weekly } where is_weekend(from, to)
 
 pub data Times { from: Time, to: Time }
 
@@ -538,7 +543,7 @@ pub fn working_voyage(season: Season, first: Harbour, sharing: Sharing) -> Voyag
   for edit stay in voyage.stays {
     from = Weekly { day: Weekday.all[3 + rng.below(4)], time: any_time(edit rng) }
     to = Weekly { day: Weekday.all[(6 + rng.below(3)) % 7], time: any_time(edit rng) }
-    if is_likely(edit rng) and from.age(0) != to.age(0) { stay.week.weekend = Weekend { from, to } }
+    if is_likely(edit rng) and is_weekend(from, to) { stay.week.weekend = Weekend { from, to } }
     if is_likely(edit rng) {
       stay.week.holiday_hours = Times { from: any_time(edit rng), to: any_time(edit rng) }
     }

@@ -4,7 +4,7 @@ import ./counting { Cause, HatchCount, Rules }
 import ./port_clock { PortClock }
 import ./timesheet { Minute }
 import ./voyage { Sharing }
-import ./working_week { Hours, OfficeHours, Weekend }
+import ./working_week { Hours, OfficeHours, ShortWeekend }
 
 pub type Money = Decimal(2)
 
@@ -34,7 +34,7 @@ pub data Port {
   time_zone: PortClock,
   allowance: Period,
   notice_period: Period,
-  weekend: Weekend? = none,           // takes Sunday's place
+  weekend: ShortWeekend? = none,      // takes Sunday's place
   holiday_hours: Hours? = none,       // from the day before a calendar holiday to the day after
   office_hours: OfficeHours? = none,  // when notice can take effect
   unless_used: Bool = false,          // whether overtime counts on a day off

@@ -56,9 +56,15 @@ pub Weekend is Shown, FromText {
   }
 }
 
+// As it's written, whatever the clocks do in it.
+pub fn Weekend.minutes(self) -> Int { (@to - @from).floor_mod(week) }
+
+// A longer one is most likely the working week, or a weekend that's written backwards.
+pub type ShortWeekend = Weekend where it.minutes() < 96 * 60, "must be shorter than 96 hours"
+
 // Returns the weekends between `first` and `last`, in order.
 pub fn Weekend.between(self, clock: PortClock, first: Minute, last: Minute) -> List<Span> {
-  repeated(clock, @from, if @to < @from { @to + week } else { @to }, week, first, last)
+  repeated(clock, @from, @from + @minutes(), week, first, last)
 }
 
 // Two times of day, in either order.
