@@ -188,6 +188,10 @@ pub data Voyage {
   work_ends_notice: Bool,
   sharing: Sharing,
   stays: Stays,
+
+  // Either list may have shifting without the other.
+  shifting_in_exceptions: Bool = false,
+  shifting_on_demurrage: Bool = false,
 }
 
 pub fn Voyage.cents_a_day(self) -> Int { Int(@dollars_a_day) * 100 + Int(@more_cents) }
@@ -259,7 +263,10 @@ pub fn Voyage.terms_json(self) -> Text {
 }
 
 fn Voyage.exceptions_json(self, on_demurrage: Bool) -> Text {
-  json.encode(Cause.all.filter(it => @lists(it, on_demurrage)).map(it => "{it.name}"))
+  var names = Cause.all.filter(it => @lists(it, on_demurrage)).map(it => "{it.name}")
+  has_shifting = if on_demurrage { @shifting_on_demurrage } else { @shifting_in_exceptions }
+  if has_shifting { names.push("shifting") }
+  json.encode(names)
 }
 
 pub fn Voyage.events_csv(self) -> Text {
@@ -440,10 +447,11 @@ fn Voyage.new_minute(
     }
   }
 
-  // A shift holds every hatch. But no contract lists it, so it can't stop the clock on demurrage.
+  // A shift holds every hatch, even on overtime. On demurrage it has to be listed.
+  is_let_off = left > 0 or @shifting_on_demurrage
   for _ in stay.shifts.filter(it => it.from() <= now < it.to()) {
-    names.push(if left > 0 { "shifting" } else { "shifting (not excepted)" })
-    if left > 0 { idle.extend(@or_all([])) }
+    names.push(if is_let_off { "shifting" } else { "shifting (not excepted)" })
+    if is_let_off { idle.extend(@or_all([])) }
   }
 
   working = @hatches - idle.size
@@ -564,7 +572,7 @@ pub fn working_voyage(season: Season, first: Harbour, sharing: Sharing) -> Voyag
   voyage
 }
 
-// The same again, with shifts.
+// The same again, with shifts, which either list of exceptions may have.
 pub fn shifting_voyage(season: Season, first: Harbour, sharing: Sharing) -> Voyage {
   var voyage = working_voyage(season, first, sharing)
   var rng = random.new(u64(2000 + Int(season) * 100 + Int(first) * 10 + Int(sharing)))
@@ -573,6 +581,8 @@ pub fn shifting_voyage(season: Season, first: Harbour, sharing: Sharing) -> Voya
       List.filled_by(3, _ => Shift { after: under(37, edit rng), length: under(8, edit rng) })
   }
 
+  voyage.shifting_in_exceptions = rng.below(2) == 0
+  voyage.shifting_on_demurrage = rng.below(2) == 0
   voyage
 }
 
