@@ -1,11 +1,7 @@
 # Notes
 
 ## Open questions
-**Should a shift stop the clock on demurrage?** The shifting ticket says that a shift stops the clock,
-with nothing in the terms. But SPEC.md and rule 4 say that once the allowance has run out, only an
-exception that the contract lists can, and the ticket doesn't lift that. So rule 4 is kept: a shift on
-demurrage is charged, and shows as `shifting (not excepted)`. If some contracts let it off, should
-`exceptions_on_demurrage` accept `shifting`, as it does `notice`? If all do, rule 4 has to change.
+None.
 
 ## Rules that must always hold
 1. Every minute that my ship is in port is on the statement exactly once.
@@ -20,11 +16,13 @@ demurrage is charged, and shows as `shifting (not excepted)`. If some contracts 
 7. Nothing that the old counter says changes the new statement.
 8. Overtime makes a hatch count once at most, only while that hatch is worked, and never through
    excepted rain, breakdown, strike, shifting or notice.
-9. The old counter's statement is what it would be without the ports' working weeks and the log's
-   overtime and shifting.
+9. The old counter's statement is what it would be without the ports' working weeks, the log's
+   overtime and shifting, and `shifting` in either list of exceptions.
 10. A shift uses none of the allowance, at any hatch, even one that's on overtime.
 11. In a log that's accepted, every row is read as an event, at a time given by the port's clock or
     by UTC.
+12. Once the allowance has run out, a shift stops the clock exactly when `exceptions_on_demurrage`
+    lists it.
 
 ## Other rules
 - The allowance doesn't run from arrival until the notice period is over. That period starts when
@@ -42,7 +40,7 @@ demurrage is charged, and shows as `shifting (not excepted)`. If some contracts 
   weekend, Sunday or holiday stops a hatch that's on overtime. Other ports check overtime and ignore it.
 - Overtime is paired as stoppages are, and can't begin before `work started`.
 - Shifting is paired and checked as stoppages are, at any time from arrival to sailing, and can't name
-  hatches. It's excepted while allowance is left. The terms can't list it, so it's charged on demurrage.
+  hatches. It's excepted while allowance is left.
 - A day off runs from local midnight to midnight, unless the port's `weekend` takes Sunday's place, or
   its `holiday_hours` stretch each calendar holiday into the days before and after.
 - Each country has one list of holidays for all years. It doesn't follow changes in the law, so

@@ -28,8 +28,8 @@ apart from a port's [working week](#the-working-week).
 | `vessel`, `currency` | Printed on the report. |
 | `hatches` | 1 to 100. With two of five hatches idle, three fifths of the time counts. |
 | `demurrage_per_day` | The rate, up to a billion. Part of a day costs its share. |
-| `exceptions` | Which of `holiday`, `sunday`, `rain`, `breakdown` and `strike` stop the clock. |
-| `exceptions_on_demurrage` | Which of those, or `notice`, still do after the allowance runs out. |
+| `exceptions` | Which of `holiday`, `sunday`, `rain`, `breakdown` and `strike` stop the clock. `notice` and `shifting` always do, so listing them changes nothing. |
+| `exceptions_on_demurrage` | Which of those still do after the allowance runs out. `notice` and `shifting` needn't be in `exceptions` too. |
 | `work_ends_notice` | Whether starting work cuts the notice period short. |
 | `sharing` | `separate`, `carry_forward` (unused time goes to the next port), or `reversible` (one pool). |
 | `ports` | In order of calling: `name`, `country`, `time_zone`, `allowance` and `notice_period`. |
@@ -61,11 +61,12 @@ begins before `work started`.
 arrival and sailing. The whole ship moves, so a row that names hatches is refused.
 - A shift stops the allowance for every hatch, even one on overtime, with nothing in the terms. Its
   remark is `shifting`, among the logged stoppages, as in `rain + shifting`.
-- **On demurrage a shift is charged,** and shows as `shifting (not excepted)`. Only
-  `exceptions_on_demurrage` stop the clock then, and the terms can't list shifting.
+- On demurrage it does the same if `exceptions_on_demurrage` lists `shifting`. **Otherwise a shift on
+  demurrage is charged,** and shows as `shifting (not excepted)`.
 - The notice period runs through a shift, which doesn't shut the office. After the cargo is completed,
   a shift is checked and shows nowhere.
-- The old counter isn't told of shifting, so what it changes shows among the disagreements.
+- The old counter isn't told of shifting, in the log or in the terms, so what it changes shows among
+  the disagreements.
 
 ## The working week
 Each port may have any of these four fields. [test/cases](test/cases) has examples, with their reports.
@@ -127,7 +128,8 @@ weekend and office day begins and ends.
 - Overtime makes a hatch count once at most, and only while that hatch is on it. It never does so
   through excepted rain, breakdown, strike, shifting or notice.
 - Whatever the terms, a minute of shifting uses no allowance, and isn't charged while any is left.
-  With none left, the same hatches are charged for as would be without the shift.
+  With none left, it's free if `exceptions_on_demurrage` lists `shifting`. If not, the same hatches are
+  charged for as would be without the shift.
 - No demurrage is charged while allowance is left, and the allowance is never overdrawn.
 - In a minute that begins with no allowance, only `exceptions_on_demurrage` can stop the clock.
 - Each port starts with exactly the allowance that `sharing` gives it, and the voyage never uses
@@ -147,8 +149,8 @@ weekend and office day begins and ends.
   too, while allowance is left.
 - The new counter finishes before the old one is asked anything. The code that writes the report is
   handed both counts unchanged, and the right way round.
-- The old counter is never sent an overtime or a shifting event. That it's sent all the others, and
-  that the working week doesn't change its statement, are only tested.
+- The old counter is never sent an overtime or a shifting event, or `shifting` as an exception. That it's
+  sent all the others, and that the working week doesn't change its statement, are only tested.
 - The old counter's statement for a port passes its check just when it has each minute from arrival to
   sailing exactly once, in order.
 - If the old counter reports a failure, no statement is printed and the exit code is 4. That the same

@@ -210,17 +210,24 @@ pub proof fn shifting_uses_no_allowance(line: Line, call: Call, terms: Terms, mi
   claim if left > 0 { line.demurrage == 0 }
 }
 
-// **A shift doesn't stop demurrage.** With no allowance left, just the same hatches are
-// charged for as would be without it.
-pub proof fn shifting_leaves_demurrage_running(line: Line, call: Call, terms: Terms, minute: Int) {
+// **A shift stops demurrage exactly when the terms list it.** If they do, no hatch is charged for,
+// even on overtime. If they don't, just the same hatches are as would be without the shift.
+pub proof fn shifting_stops_demurrage_if_listed(line: Line, call: Call, terms: Terms, minute: Int) {
   spec rules = terms.rules()
   spec others = call.stoppages.filter(it => it.cause != :shifting)
 
   require is_right(line, call, rules, minute), minute < call.completed
   require line.left - line.allowance * (minute - line.from) == 0
 
-  claim line.demurrage
-    == unexcused(others, call.overtime, rules.exceptions_on_demurrage, rules.hatches, minute)
+  spec is_listed = terms.exceptions_on_demurrage.has(:shifting)
+  claim if is_listed and every hatch: Int { is_stopped(call.stoppages, :shifting, hatch, minute) } {
+    line.demurrage == 0
+  }
+
+  claim if not is_listed {
+    line.demurrage
+      == unexcused(others, call.overtime, rules.exceptions_on_demurrage, rules.hatches, minute)
+  }
 }
 
 // The notice period runs by the clock on the wall, through rain, shifts and holidays.

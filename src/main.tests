@@ -335,16 +335,16 @@ test "a weekend that's written backwards, or lasts 96 hours, is refused" with sc
   })
 }
 
-// NOTES.md asks the owner about this.
-test "a shift on demurrage is charged, since the contract doesn't except it" with scenarios {
+test "a shift on demurrage is charged if the contract doesn't except it there" with scenarios {
   (allowance, shifting, bill) = each(
     ("0:00", "shifting (not excepted)", "4,500.00"),
     ("2:00", "shifting (not excepted)", "3,000.00"),  // runs out just as the shift begins
     ("2:01", "shifting", "1,112.50"),
   )
+  exceptions = each(`"rain"`, `"rain", "shifting"`)
   with_sample(() => {
     printed = report_at_volos(
-      [("48:00", allowance)],
+      [("48:00", allowance), (`"rain"`, exceptions)],
       [
         "2027-02-02 06:00,arrived,",
         "2027-02-02 06:00,notice tendered,",

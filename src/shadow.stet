@@ -1,6 +1,7 @@
 // Runs the old counter on a voyage. Nothing is proved of Python, so its statements are checked
 // here.
 import tasks
+import ./counting { Rules }
 import ./old_counter { Counter, OldCounter, OldPort }
 import ./port_log { Visit }
 import ./terms { Terms }
@@ -59,7 +60,13 @@ fn replay(visits: [Visit], terms: Terms) -> List<Timesheet> {
     notice_period: port.notice_period.minutes,
   })
 
-  var counter = Counter.open(ports, terms.listed_rules(), terms.sharing, terms.work_ends_notice)
+  rules = Rules {
+    hatches: terms.hatches,
+    exceptions: terms.exceptions.filter(it => it != :shifting),
+    exceptions_on_demurrage: terms.exceptions_on_demurrage.filter(it => it != :shifting),
+  }
+
+  var counter = Counter.open(ports, rules, terms.sharing, terms.work_ends_notice)
   var sheets = List<Timesheet>()
   for visit in visits {
     for event in visit.events {

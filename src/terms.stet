@@ -42,16 +42,6 @@ pub data Port {
 
 pub Port is Json { null_is_none = false }
 
-// What the terms may list as stopping the clock. That's every cause but shifting.
-pub table Exception | cause: Cause {
-  notice            | :notice
-  holiday           | :holiday
-  sunday            | :sunday
-  rain              | :rain
-  breakdown         | :breakdown
-  strike            | :strike
-}
-
 // Only a port's working week may be left out, since any other term that was forgotten would change
 // the bill unnoticed.
 pub data Terms is Json {
@@ -60,13 +50,13 @@ pub data Terms is Json {
   currency: Text,
   demurrage_per_day: DailyRate,
   work_ends_notice: Bool,  // "unless sooner commenced"
-  exceptions: List<Exception>,
-  exceptions_on_demurrage: List<Exception>,
+  exceptions: List<Cause>,
+  exceptions_on_demurrage: List<Cause>,
   sharing: Sharing,
   ports: List<Port>,  // in the order that they're called at
 }
   where not ports.is_empty(), "must list a port",
-    exceptions_on_demurrage.all(it => it == :notice or exceptions.has(it)),
+    exceptions_on_demurrage.all(it => it is :notice | :shifting or exceptions.has(it)),
     "has something in exceptions_on_demurrage that isn't in exceptions"
 
 // A port in any other zone is taken at its word.
@@ -98,42 +88,18 @@ pub fn read(source: [u8]) -> Terms {
   terms
 }
 
-// Says that one of these exceptions is for that cause.
-spec fn lists(exceptions: [Exception], cause: Cause) -> Bool {
-  match cause {
-    :notice => exceptions.has(:notice)
-    :holiday => exceptions.has(:holiday)
-    :sunday => exceptions.has(:sunday)
-    :rain => exceptions.has(:rain)
-    :breakdown => exceptions.has(:breakdown)
-    :strike => exceptions.has(:strike)
-    :shifting => false
-  }
-}
-
-// Returns the rules with only the exceptions that the terms list.
-pub fn Terms.listed_rules(self) -> Rules {
-  Rules {
-    hatches: @hatches,
-    exceptions: @exceptions.map(it => it.cause),
-    exceptions_on_demurrage: @exceptions_on_demurrage.map(it => it.cause),
-  }
-}
-
 // The allowance never runs before the notice period is over, or while the ship is shifting, so the
 // terms needn't list those. On demurrage, only what they list stops the clock.
 pub fn Terms.rules(self) -> Rules {
   claim result.hatches == @hatches
   claim every cause: Cause {
-    result.exceptions.has(cause) == (cause is :notice | :shifting or lists(@exceptions, cause))
+    result.exceptions.has(cause) == (cause is :notice | :shifting or @exceptions.has(cause))
   }
 
-  claim every cause: Cause {
-    result.exceptions_on_demurrage.has(cause) == lists(@exceptions_on_demurrage, cause)
-  }
+  claim result.exceptions_on_demurrage == @exceptions_on_demurrage
 
-  var rules = @listed_rules()
-  rules.exceptions.push_unique(:notice)
-  rules.exceptions.push(:shifting)
-  rules
+  var exceptions = @exceptions
+  exceptions.push_unique(:notice)
+  exceptions.push_unique(:shifting)
+  Rules { hatches: @hatches, exceptions, exceptions_on_demurrage: @exceptions_on_demurrage }
 }

@@ -16,8 +16,10 @@ test "the sample's terms are read" {
 }
 
 test "each exception stops the clock for the cause of that name" {
-  exception = each(Exception.all)
-  expect exception.cause.name == exception.name
+  name = each("notice", "holiday", "sunday", "rain", "breakdown", "strike", "shifting")
+  listed = sample.replace(`"rain"`, "\"{name}\"").replace(`["breakdown"]`, "[\"{name}\"]")
+  rules = read(listed).rules()
+  expect rules.exceptions[2].name == name and rules.exceptions_on_demurrage[0].name == name
 }
 
 test "a period reads back" (period: Period) { expect Period.read("{period}") == period }
@@ -31,7 +33,7 @@ test "terms that are incomplete, misspelled or contradictory are refused" {
   expect refusal(`"exceptions":`, `"extras": [], "exceptions":`)
     == `line 7: the name at column 3 isn't allowed here`
   expect refusal(`"rain"`, `"drizzle"`)
-    == `"exceptions[2]": must be notice, holiday, sunday, rain, breakdown or strike`
+    == `"exceptions[2]": must be notice, holiday, sunday, rain, breakdown, strike or shifting`
   expect refusal(`"hatches": 5`, `"hatches": 0`) == `"hatches": must be 1 to 100`
   expect refusal("18000.00", "-1") == `"demurrage_per_day": must be 0 to 1000000000`
   expect refusal("Europe/Rome", "Rome")
@@ -93,9 +95,9 @@ test "overtime isn't an exception" {
   expect refusal(`"rain"`, `"overtime"`) == refusal(`"rain"`, `"drizzle"`)
 }
 
-test "the terms can't list shifting" {
-  expect refusal(`"rain"`, `"shifting"`) == refusal(`"rain"`, `"drizzle"`)
-  expect refusal(`["breakdown"]`, `["shifting"]`) == refusal(`["breakdown"]`, `["drizzle"]`)
+test "either list may have shifting without the other" {
+  expect refusal(`"rain"`, `"shifting"`) == "accepted"
+  expect refusal(`["breakdown"]`, `["shifting"]`) == "accepted"
 }
 
 // Nothing is known of any other zone.
