@@ -166,8 +166,11 @@ Besides what's named above: reading the terms, the old counter's arithmetic and 
 
 - **Every printed time, figure and remark** is compared with a model that goes a minute at a time
   (src/model.tests and src/audit.tests). Its voyages have up to three ports in the four countries, 1
-  to 100 hatches, odd minutes and cents, local holidays, working weeks, overtime, shifts and both
-  changes of the clocks. The order of the names in a remark is checked by examples.
+  to 100 hatches, odd minutes and cents, local holidays, working weeks, overtime, shifts that are
+  let off or charged, and both changes of the clocks. The order of the names in a remark is checked by
+  examples.
+- **Slips in the input** are tried by kind: each quarter hour of offset in drawn zones, ranges of times,
+  ditto marks in each pair of the sample's rows, every zone with each country, and weekends of any length.
 - **The calendar** is compared with each country's full list for 2026, and with Easter in every
   year. Those lists catch a change, but haven't been checked against an official source.
 - **The two counters** agree when no stoppages overlap, the ship doesn't shift and no port has a working
