@@ -262,6 +262,23 @@ test "a range of times isn't taken for an offset" with scenarios {
   })
 }
 
+test "rain that never ends is refused when the ship sails" with scenarios {
+  with_sample(() => {
+    outcome = run_at_volos(
+      [],
+      [
+        "2027-02-01 06:00,arrived,",
+        "2027-02-01 06:00,notice tendered,",
+        "2027-02-01 06:00,work started,",
+        "2027-02-02 08:00,rain began,",
+        "2027-02-04 12:00,cargo completed,",
+        "2027-02-05 08:00,sailed,",
+      ],
+    )
+    expect outcome == failure(1, "events: line 7: the rain of Tue 02 Feb 08:00 hasn't ended")
+  })
+}
+
 const wrong_column = "the log can't have any column but port, time, event and hatches"
 
 test "a column of remarks, in which two ditto marks would hide a shower, is refused"
