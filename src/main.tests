@@ -663,11 +663,24 @@ test "every printed line matches a model that goes a minute at a time" (drawn: m
   check_against_model(drawn)
 }
 
+test "voyages whose events fall on the hour, and so often tie, match the model" (
+  drawn: model.Voyage,
+) with scenarios {
+  check_against_model(drawn.on_the_hour())
+}
+
 test "busy voyages match the model, in each season and from each port" with scenarios {
   set_time_limit(120s)
   check_against_model(
     model.busy_voyage(each(model.Season.all), each(model.Harbour.all), each(model.Sharing.all))
   )
+}
+
+test "long voyages with many stoppages match the model" with scenarios {
+  set_time_limit(120s)
+  first = each(model.Harbour.volos, model.Harbour.limassol)
+  voyage = model.long_voyage(each(model.Season.all), first, each(model.Sharing.all))
+  check_against_model(voyage.on_the_hour())
 }
 
 test "busy voyages with working weeks match the model" with scenarios {

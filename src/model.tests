@@ -21,11 +21,12 @@ pub table Season  | month: Int | day: Int {
   new_year        | 12         | 31
 }
 
-// The holidays that a voyage can reach from those seasons.
+// The holidays that a voyage can reach from those seasons. It's over within seven weeks.
 table holiday(harbour: Harbour, month: Int, day: Int) -> Str? {
   _                               | 1  | 1  => "New Year's Day"
   :volos or :limassol or :ravenna | 1  | 6  => "Epiphany"
   :volos or :limassol             | 2  | 23 => "Clean Monday"
+  :volos or :limassol             | 3  | 25 => "Independence Day"
   :limassol                       | 4  | 1  => "National Day"
   :hamburg                        | 4  | 3  => "Good Friday"
   :ravenna                        | 4  | 5  => "Easter"
@@ -34,8 +35,12 @@ table holiday(harbour: Harbour, month: Int, day: Int) -> Str? {
   :volos or :limassol             | 4  | 12 => "Easter"
   :volos or :limassol             | 4  | 13 => "Easter Monday"
   :ravenna                        | 4  | 25 => "Liberation Day"
+  _                               | 5  | 1  => "Labour Day"
+  :hamburg                        | 5  | 14 => "Ascension Day"
+  :hamburg                        | 5  | 25 => "Whit Monday"
   :volos or :limassol             | 10 | 28 => "Ochi Day"
   :ravenna                        | 11 | 1  => "All Saints' Day"
+  :ravenna                        | 12 | 8  => "Immaculate Conception"
   _                               | _  | _  => none
 }
 
@@ -78,20 +83,22 @@ pub fn Harbour.show(self, minute: Int) -> Text {
   "{weekday} {date.day.zero_pad(2)} {time.month_names[date.month - 1].first_bytes(3)} {@clock(minute)}"
 }
 
-pub type Hours = Int where 0 <= it <= 36
+pub type Hours = Int where 0 <= it <= 130
 pub type Minutes = Int where 0 <= it < 60
 pub data Length { hours: Hours, minutes: Minutes }
+pub type Short = Length where it.hours <= 36
+pub type Days = Int where 0 <= it <= 7
 
 fn Length.total(self) -> Int { @hours * 60 + @minutes }
+fn Length.whole(self) -> Length { Length { hours: @hours, minutes: 0 } }
 pub fn Length.show(self) -> Text { "{@hours}:{@minutes.zero_pad(2)}" }
 
 pub type Cause = rain | breakdown | strike | holiday | sunday | notice
 pub type Logged = Cause where it is :rain | :breakdown | :strike | :holiday
 
 // A stoppage that begins so long after arrival. Its hatches wrap around to fit the ship.
-pub data Stop { cause: Logged, hatches: Hatches, after: Length, length: Length }
+pub data Stop { cause: Logged, hatches: Hatches, after: Length, length: Short }
 pub type Hatches = List<u8> where it.size <= 3
-pub type Stops = List<Stop> where it.size <= 6
 
 pub type HourOfDay = Int where 0 <= it <= 24
 pub data Time { hour: HourOfDay, minute: Minutes } where hour < 24 or minute == 0
@@ -151,23 +158,24 @@ fn Week.json(self) -> Text {
 }
 
 // Overtime that begins so long after work has started. Its hatches are as a Stop's.
-pub data Spell { hatches: Hatches, after: Length, length: Length }
+pub data Spell { hatches: Hatches, after: Short, length: Short }
 pub type Spells = List<Spell> where it.size <= 3
 
 // The whole ship moves, so long after arrival.
-pub data Shift { after: Length, length: Length }
+pub data Shift { after: Short, length: Short }
 pub type Shifts = List<Shift> where it.size <= 3
 
 pub data Stay {
   harbour: Harbour,
   allowed: Length,
-  notice: Length,
-  at_sea: Length,    // before arriving
-  tendered: Length,  // after arriving
-  started: Length,   // likewise
-  early: Length,     // how far short of 60 hours the cargo takes, so that most stays are long
-  lingers: Length,   // after the last other event
-  stops: Stops,
+  notice: Short,
+  at_sea: Short,      // before arriving
+  tendered: Short,    // after arriving
+  started: Short,     // likewise
+  early: Length,      // how far short of 130 hours the cargo takes, so that most stays are long
+  lingers: Short,     // after the last other event
+  laid_up: Days = 0,  // after sailing
+  stops: List<Stop>,
   week: Week = Week {},
   spells: Spells = [],
   shifts: Shifts = [],
@@ -231,7 +239,7 @@ fn place(named: [Int]) -> Text {
 fn spaced(numbers: [Int]) -> Text { numbers.map(number => "{number}").join(" ") }
 
 fn Stay.completed(self) -> Int {
-  max(max(@tendered.total(), @started.total()), 60 * 60 - @early.total())
+  max(max(@tendered.total(), @started.total()), 130 * 60 - @early.total())
 }
 
 fn Stay.sailed(self) -> Int {
@@ -243,7 +251,7 @@ fn Stay.sailed(self) -> Int {
 
 pub fn Voyage.arrival(self, at: Int) -> Int {
   utc_midnight(@season.month, @season.day)
-    + @stays[..at].sum(stay => stay.at_sea.total() + stay.sailed())
+    + @stays[..at].sum(stay => stay.at_sea.total() + stay.sailed() + stay.laid_up * 1440)
     + @stays[at].at_sea.total()
 }
 
@@ -504,6 +512,29 @@ fn Voyage.old_minute(self, stay: Stay, arrival: Int, now: Int, left: Int) -> (In
   (working, if names.is_empty() { "time counts" } else { "less {names.join(", less ")}" })
 }
 
+// The same voyage with every length in whole hours, so that its events often tie.
+pub fn Voyage.on_the_hour(self) -> Voyage {
+  stays = @stays.map(stay => Stay {
+    ..stay,
+    allowed: stay.allowed.whole(),
+    notice: stay.notice.whole(),
+    at_sea: stay.at_sea.whole(),
+    tendered: stay.tendered.whole(),
+    started: stay.started.whole(),
+    early: stay.early.whole(),
+    lingers: stay.lingers.whole(),
+    stops: stay.stops.map(it => Stop { ..it, after: it.after.whole(), length: it.length.whole() }),
+    spells: stay.spells.map(it => Spell {
+      ..it,
+      after: it.after.whole(),
+      length: it.length.whole(),
+    }),
+    shifts: stay.shifts.map(it => Shift { after: it.after.whole(), length: it.length.whole() }),
+  })
+
+  Voyage { ..self, stays }
+}
+
 // Generated values lean toward the small and the empty. This draws a crowded voyage, evenly.
 pub fn busy_voyage(season: Season, first: Harbour, sharing: Sharing) -> Voyage {
   var rng = random.new(u64(Int(season) * 100 + Int(first) * 10 + Int(sharing)))
@@ -529,14 +560,19 @@ fn busy_stay(harbour: Harbour, edit rng: random.Rng) -> Stay {
     at_sea: under(12, edit rng),
     tendered: under(12, edit rng),
     started: under(24, edit rng),
-    early: under(37, edit rng),
+    early: Length { hours: 70 + rng.below(37), minutes: rng.below(60) },
     lingers: under(3, edit rng),
-    stops: List.filled_by(6, _ => Stop {
-      cause: Cause.all[rng.below(4)],
-      hatches: List.filled_by(rng.below(4), _ => u8(rng.below(12))),
-      after: under(37, edit rng),
-      length: under(18, edit rng),
-    }),
+    stops: List.filled_by(6, _ => any_stop(37, edit rng)),
+  }
+}
+
+// It begins within so many hours of arrival.
+fn any_stop(hours: Int, edit rng: random.Rng) -> Stop {
+  Stop {
+    cause: Cause.all[rng.below(4)],
+    hatches: List.filled_by(rng.below(4), _ => u8(rng.below(12))),
+    after: under(hours, edit rng),
+    length: under(18, edit rng),
   }
 }
 
@@ -544,7 +580,21 @@ fn under(hours: Int, edit rng: random.Rng) -> Length {
   Length { hours: rng.below(hours), minutes: rng.below(60) }
 }
 
-// The same crowded voyage, with overtime, and each term of the working week at most of its ports.
+// A small ship's voyage, with long stays, a week between them, and up to 150 stoppages in each.
+pub fn long_voyage(season: Season, first: Harbour, sharing: Sharing) -> Voyage {
+  var voyage = Voyage { ..busy_voyage(season, first, sharing), hatches: 2 }
+  var rng = random.new(u64(3000 + Int(season) * 100 + Int(first) * 10 + Int(sharing)))
+  for edit stay in voyage.stays {
+    stay.allowed = under(101, edit rng)
+    stay.early = under(1, edit rng)
+    stay.laid_up = 7
+    stay.stops = List.filled_by([4, 8, 16, 150][rng.below(4)], _ => any_stop(101, edit rng))
+  }
+
+  voyage
+}
+
+// The crowded voyage, with overtime, and each term of the working week at most of its ports.
 pub fn working_voyage(season: Season, first: Harbour, sharing: Sharing) -> Voyage {
   var voyage = busy_voyage(season, first, sharing)
   var rng = random.new(u64(1000 + Int(season) * 100 + Int(first) * 10 + Int(sharing)))
