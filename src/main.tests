@@ -1,6 +1,5 @@
 // These tests run the real main, with the real Python, on a simulated machine.
 import glue
-import json
 import sim
 import server/scenarios { CommandResult, run_command, start_command, write_file }
 import ./audit
@@ -480,181 +479,22 @@ test "damaged input is counted or refused, and doesn't crash" (
   })
 }
 
-// The generated voyages call at Volos twice, in a ship with two hatches. Times are in hours from
-// the start of Thursday 9 April 2026, and the second call is 14 days after the first.
-type Hour = Int where 0 <= it <= 100
-type Hours = Int where 0 <= it <= 30
-
-table Place | hatches: Str {
-  ship      | ""
-  fore      | "1"
-  aft       | "2"
-}
-
-type Logged = rain | breakdown | strike
-data Stop { cause: Logged, place: Place, from: Hour, length: Hours }
-
-// Work is completed in hour 130, by when every stoppage has ended.
-data Stay { allowed: Hour, notice: Hours, tendered: Hours, started: Hours, stops: List<Stop> }
-
-// When an exception applies.
-type Scope = not_at_all | in_allowance | throughout
-
-data Contract {
-  holiday: Scope,
-  sunday: Scope,
-  rain: Scope,
-  breakdown: Scope,
-  strike: Scope,
-  notice_on_demurrage: Bool,
-  work_ends_notice: Bool,
-  sharing: voyage.Sharing,
-}
-
-fn Contract.exceptions(self, on_demurrage: Bool) -> List<Text> {
-  notice: Scope = if @notice_on_demurrage { :throughout } else { :in_allowance }
-  scopes = [
-    ("notice", notice),
-    ("holiday", @holiday),
-    ("sunday", @sunday),
-    ("rain", @rain),
-    ("breakdown", @breakdown),
-    ("strike", @strike),
-  ]
-  var names = List<Text>()
-  for (name, scope) in scopes {
-    if scope == :throughout or (scope == :in_allowance and not on_demurrage) { names.push(name) }
-  }
-
-  names
-}
-
-fn terms_json(contract: Contract, stays: [Stay]) -> Text {
-  ports = stays.map(stay => """
-    \{"name": "Volos", "country": "GR", "time_zone": "Europe/Athens",
-    "allowance": "{stay.allowed}:00", "notice_period": "{stay.notice}:00"}
-    """)
-  """
-    \{"vessel": "Test", "hatches": 2, "currency": "USD", "demurrage_per_day": 96,
-    "work_ends_notice": {contract.work_ends_notice}, "sharing": "{contract.sharing.name}",
-    "exceptions": {json.encode(contract.exceptions(false))},
-    "exceptions_on_demurrage": {json.encode(contract.exceptions(true))},
-    "ports": [{ports.join(",")}]}
-    """
-}
-
-fn events_csv(stays: [Stay]) -> Text {
-  var text = "port,time,event,hatches\n"
-  for at, stay in stays {
-    var events: List<(Int, Text)> = [
-      (0, "arrived,"),
-      (stay.tendered, "notice tendered,"),
-      (stay.started, "work started,"),
-    ]
-    for stop in stay.stops {
-      events.push((stop.from, "{stop.cause.name} began,{stop.place.hatches}"))
-      events.push((stop.from + stop.length, "{stop.cause.name} ended,{stop.place.hatches}"))
-    }
-
-    events.extend([(130, "cargo completed,"), (133, "sailed,")])
-    for (hour, words) in events.sorted_by(event => event.0) {
-      text.add(
-        "Volos,2026-04-{(9 + 14 * at + hour / 24).zero_pad(2)} {(hour % 24).zero_pad(2)}:00,{words}\n"
-      )
-    }
-  }
-
-  text
-}
-
-// Goes half an hour and a hatch at a time, each of which costs a dollar.
-fn model_bill(contract: Contract, stays: [Stay]) -> Int {
-  var dollars = 0
-  var left = if contract.sharing == :reversible { stays.sum(it => it.allowed * 4) } else { 0 }
-  for at, stay in stays {
-    if contract.sharing == :separate { left = 0 }
-    if contract.sharing != :reversible { left += stay.allowed * 4 }
-    for half_hour in 0..260 {
-      hour = half_hour / 2
-      day = 9 + 14 * at + hour / 24
-      excepted = contract.exceptions(left == 0)
-      is_waiting = hour < stay.tendered + stay.notice
-        and not (contract.work_ends_notice and hour >= stay.started)
-      if (is_waiting and excepted.has("notice"))
-          or (day is 10 | 12 | 13 and excepted.has("holiday"))
-          or (day is 12 | 26 and excepted.has("sunday")) {
-        continue
-      }
-
-      for hatch in [Place.fore, Place.aft] {
-        is_idle = stay.stops.any(
-          stop => stop.from <= hour < stop.from + stop.length
-            and (stop.place == :ship or stop.place == hatch)
-            and excepted.has(stop.cause.name)
-        )
-        if is_idle { continue }
-        if left > 0 { left -= 1 } else { dollars += 1 }
-      }
-    }
-  }
-
-  dollars
-}
-
-fn report_on(contract: Contract, stays: [Stay]) -> Text {
-  write_file("terms", terms_json(contract, stays))
-  write_file("events", events_csv(stays))
+fn report_on(drawn: model.Voyage) -> Text {
+  write_file("terms", drawn.terms_json())
+  write_file("events", drawn.events_csv())
   outcome = run_command("terms events")
-  expect outcome.exit_code == 0
+  expect outcome.stderr == "" and outcome.exit_code == 0
   outcome.stdout
-}
-
-test "the new bill matches a simple model, and the costs explain the old one" (
-  contract: Contract,
-  stays: [Stay; 2],
-) with scenarios {
-  with_sample(() => {
-    printed = report_on(contract, stays)
-    expect amount(printed, "New counter's bill") == "{model_bill(contract, stays).with_commas()}.00"
-    expect amount(printed, "Rounding") is none
-  })
-}
-
-// Drops each stoppage that touches an earlier one or a day off.
-fn without_overlaps(stay: Stay) -> Stay {
-  var stops = List<Stop>()
-  for stop in stay.stops {
-    end = stop.from + stop.length
-    is_on_workdays = end <= 24 or (48 <= stop.from and end <= 72)
-    if is_on_workdays and stops.all(it => end < it.from or it.from + it.length < stop.from) {
-      stops.push(stop)
-    }
-  }
-
-  Stay { ..stay, stops }
-}
-
-test "the counters agree when no stoppages overlap" (contract: Contract, stays: [Stay; 2])
-    with scenarios {
-  with_sample(() => {
-    expect report_on(contract, stays.map(stay => without_overlaps(stay)))
-        .count("The counters agree.")
-      == 2
-  })
 }
 
 fn check_against_model(drawn: model.Voyage) {
   with_sample(() => {
-    write_file("terms", drawn.terms_json())
-    write_file("events", drawn.events_csv())
-    outcome = run_command("terms events")
-    expect outcome.stderr == "" and outcome.exit_code == 0
-
+    printed = report_on(drawn)
     (by_old, by_new) = (drawn.by_old(), drawn.by_new())
-    audit.check_heading(outcome.stdout, drawn)
-    audit.check_statement(outcome.stdout, "OLD COUNTER", drawn, by_old)
-    audit.check_statement(outcome.stdout, "NEW COUNTER", drawn, by_new)
-    audit.check_disagreements(outcome.stdout, drawn, by_old, by_new)
+    audit.check_heading(printed, drawn)
+    audit.check_statement(printed, "OLD COUNTER", drawn, by_old)
+    audit.check_statement(printed, "NEW COUNTER", drawn, by_new)
+    audit.check_disagreements(printed, drawn, by_old, by_new)
   })
 }
 
@@ -694,6 +534,23 @@ test "busy voyages with shifts match the model" with scenarios {
   set_time_limit(120s)
   check_against_model(
     model.shifting_voyage(each(model.Season.all), each(model.Harbour.all), each(model.Sharing.all))
+  )
+}
+
+fn check_agreement(drawn: model.Voyage) {
+  with_sample(() => {
+    expect report_on(drawn.without_overlaps()).count("The counters agree.") == drawn.stays.size
+  })
+}
+
+test "the counters agree when no stoppages overlap" (drawn: model.Voyage) with scenarios {
+  check_agreement(each(drawn, drawn.on_the_hour()))
+}
+
+test "the counters agree on long voyages, with each stoppage that overlaps left out"
+    with scenarios {
+  check_agreement(
+    model.long_voyage(each(model.Season.all), each(model.Harbour.all), each(model.Sharing.all))
   )
 }
 

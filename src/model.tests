@@ -535,6 +535,32 @@ pub fn Voyage.on_the_hour(self) -> Voyage {
   Voyage { ..self, stays }
 }
 
+// The same voyage with nothing that the old counter gets wrong or isn't told of. It has no working
+// weeks or shifts, and no stoppage that touches an earlier one or a day off.
+pub fn Voyage.without_overlaps(self) -> Voyage {
+  var voyage = copy self
+  for at, stay in @stays {
+    var kept = Stay { ..stay, week: Week {}, shifts: [], stops: [] }
+    arrival = voyage.arrival(at)
+    for stop in stay.stops {
+      if kept.is_clear(arrival, stop) { kept.stops.push(stop) }
+    }
+
+    voyage.stays[at] = kept
+  }
+
+  voyage
+}
+
+fn Stay.is_clear(self, arrival: Int, stop: Stop) -> Bool {
+  if @stops.any(it => stop.from() <= it.to() and it.from() <= stop.to()) { return false }
+  for now in stop.from()..stop.to() {
+    if not @days_off(arrival + now).is_empty() { return false }
+  }
+
+  true
+}
+
 // Generated values lean toward the small and the empty. This draws a crowded voyage, evenly.
 pub fn busy_voyage(season: Season, first: Harbour, sharing: Sharing) -> Voyage {
   var rng = random.new(u64(Int(season) * 100 + Int(first) * 10 + Int(sharing)))
