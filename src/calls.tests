@@ -1,18 +1,14 @@
+import ./helpers { log_at_volos, sample_events, sample_terms }
 import ./holidays { NotCovered }
 import ./port_log
 import ./terms
 
-const sample_terms: Str = embed "../sample/terms.json"
-const sample_events: Str = embed "../sample/events.csv"
-
-// Lists the stoppages of a call at Volos, which lasts from Thursday 9 April 2026 to Easter Sunday.
-fn stoppages(events: [Str], work_ends_notice: Bool) -> List<Text> {
-  sample = terms.read(sample_terms)
+// Lists the stoppages of a call at Volos, whose terms have these further fields, each after a
+// comma.
+fn stoppages_with(fields: Str, rows: [Text], work_ends_notice: Bool = false) -> List<Text> {
+  sample = terms.read(sample_terms.replace(`"GR"`, `"GR"` + fields))
   contract = Terms { ..sample, work_ends_notice, ports: [sample.ports[0]] }
-  rows = (["09 06:00,arrived"] + events + ["12 10:00,cargo completed", "13 10:00,sailed"]).map(
-    event => "Volos,2026-04-{event},\n"
-  )
-  visits = port_log.read("port,time,event,hatches\n{rows.join("")}", contract)
+  visits = port_log.read(log_at_volos(rows), contract)
 
   clock = contract.ports[0].time_zone
   leg(visits[0], contract).call.stoppages
@@ -20,8 +16,14 @@ fn stoppages(events: [Str], work_ends_notice: Bool) -> List<Text> {
     .map(it => "{it.label}: {clock.show(it.from)} to {clock.show(it.to)}")
 }
 
+// The same, for a call that lasts from Thursday 9 April 2026 to Easter Sunday.
+fn at_easter(events: [Str], work_ends_notice: Bool) -> List<Text> {
+  rows = ["09 06:00,arrived"] + events + ["12 10:00,cargo completed", "13 10:00,sailed"]
+  stoppages_with("", rows.map(row => "2026-04-{row},"), work_ends_notice)
+}
+
 test "notice runs its full time on a holiday, and days off run from midnight to midnight" {
-  expect stoppages(["09 21:00,notice tendered", "11 08:00,work started"], each(true, false)) == [
+  expect at_easter(["09 21:00,notice tendered", "11 08:00,work started"], each(true, false)) == [
     "awaiting notice: Thu 09 Apr 06:00 to Thu 09 Apr 21:00",
     "notice period: Thu 09 Apr 21:00 to Fri 10 Apr 03:00",
     "Good Friday: Fri 10 Apr 00:00 to Sat 11 Apr 00:00",
@@ -32,19 +34,19 @@ test "notice runs its full time on a holiday, and days off run from midnight to 
 
 test "work ends the notice period only if the terms say so" {
   events = ["09 06:00,notice tendered", "09 08:00,work started"]
-  expect stoppages(events, true)[0] == "notice period: Thu 09 Apr 06:00 to Thu 09 Apr 08:00"
-  expect stoppages(events, false)[0] == "notice period: Thu 09 Apr 06:00 to Thu 09 Apr 12:00"
+  expect at_easter(events, true)[0] == "notice period: Thu 09 Apr 06:00 to Thu 09 Apr 08:00"
+  expect at_easter(events, false)[0] == "notice period: Thu 09 Apr 06:00 to Thu 09 Apr 12:00"
 }
 
 test "work that starts before notice is tendered ends the wait for it" {
-  expect stoppages(["09 07:00,work started", "09 09:00,notice tendered"], true)[..2] == [
+  expect at_easter(["09 07:00,work started", "09 09:00,notice tendered"], true)[..2] == [
     "awaiting notice: Thu 09 Apr 06:00 to Thu 09 Apr 07:00",
     "Good Friday: Fri 10 Apr 00:00 to Sat 11 Apr 00:00",
   ]
 }
 
 test "notice that's tendered late is still awaited, and its period ends with the cargo" {
-  expect stoppages(["09 07:00,work started", "12 09:00,notice tendered"], false)[..2] == [
+  expect at_easter(["09 07:00,work started", "12 09:00,notice tendered"], false)[..2] == [
     "awaiting notice: Thu 09 Apr 06:00 to Sun 12 Apr 09:00",
     "notice period: Sun 12 Apr 09:00 to Sun 12 Apr 10:00",
   ]
@@ -64,23 +66,10 @@ test "a later port's days off follow its own calendar and its own clock" {
     ]
 }
 
-// Lists the stoppages of a call at Volos, if it has these further terms.
-fn stoppages_with(fields: Str, events: [Text], work_ends_notice: Bool = false) -> List<Text> {
-  sample = terms.read(sample_terms.replace(`"GR",`, "\"GR\", {fields},"))
-  contract = Terms { ..sample, work_ends_notice, ports: [sample.ports[0]] }
-  rows = events.map(event => "Volos,{event}\n")
-  visits = port_log.read("port,time,event,hatches\n{rows.join("")}", contract)
-
-  clock = contract.ports[0].time_zone
-  leg(visits[0], contract).call.stoppages
-    .filter(it => it.from < it.to)
-    .map(it => "{it.label}: {clock.show(it.from)} to {clock.show(it.to)}")
-}
-
 fn days_off_with(hours: Str, arrived: Str, completed: Str) -> List<Text> {
   events = ["arrived", "notice tendered", "work started"].map(event => "{arrived},{event},")
     + ["cargo completed", "sailed"].map(event => "{completed},{event},")
-  stoppages_with("\"holiday_hours\": \"{hours}\"", events, true)
+  stoppages_with(", \"holiday_hours\": \"{hours}\"", events, true)
 }
 
 test "holiday hours reach into a call from the day before it and the day after it" {
@@ -120,7 +109,7 @@ fn notice_with(fields: Str, tendered: Str, events: [Text] = []) -> List<Text> {
   rows = ["arrived", "notice tendered", "work started"].map(event => "{tendered},{event},")
     + events
     + ["20 00:00,cargo completed,", "20 00:00,sailed,"]
-  stoppages_with(`"office_hours": "08:00 to 17:00"` + fields, rows.map(row => "2027-01-{row}"))
+  stoppages_with(`, "office_hours": "08:00 to 17:00"` + fields, rows.map(row => "2027-01-{row}"))
     .filter(it => it.starts_with("awaiting") or it.starts_with("notice"))
 }
 
@@ -166,7 +155,7 @@ test "work ends the wait for office hours if the terms say that it ends notice" 
     "2027-01-05 20:00,cargo completed,",
     "2027-01-05 20:00,sailed,",
   ]
-  expect stoppages_with(`"office_hours": "08:00 to 17:00"`, events, true) == [
+  expect stoppages_with(`, "office_hours": "08:00 to 17:00"`, events, true) == [
     "awaiting notice: Mon 04 Jan 18:00 to Mon 04 Jan 19:00",
     "awaiting office hours: Mon 04 Jan 19:00 to Mon 04 Jan 22:00",
   ]

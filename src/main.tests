@@ -4,14 +4,13 @@ import sim
 import server/scenarios { CommandResult, run_command, start_command, write_file }
 import ./audit
 import ./counting { Rules }
+import ./helpers { log_at_volos, sample_events, sample_terms }
 import ./model
 import ./old_counter { Counter, OldPort }
 import ./port_log { Event }
 import ./timesheet { Line, Pace }
 import ./voyage { Sharing }
 
-const sample_terms: Str = embed "../sample/terms.json"
-const sample_events: Str = embed "../sample/events.csv"
 const sample_report: Str = embed "../sample/report.txt"
 
 fn with_sample(scene: fn()) {
@@ -221,16 +220,13 @@ fn terms_for_volos(edits: [(Str, Str)]) -> Text {
   edited
 }
 
-fn run_at_volos(edits: [(Str, Str)], events: [Str]) -> CommandResult {
+fn run_at_volos(edits: [(Str, Str)], events: [Text]) -> CommandResult {
   write_file("terms", terms_for_volos(edits))
-  write_file(
-    "events",
-    "port,time,event,hatches\n" + events.map(event => "Volos,{event}\n").join(""),
-  )
+  write_file("events", log_at_volos(events))
   run_command("terms events")
 }
 
-fn report_at_volos(edits: [(Str, Str)], events: [Str]) -> Text {
+fn report_at_volos(edits: [(Str, Str)], events: [Text]) -> Text {
   outcome = run_at_volos(edits, events)
   expect outcome.exit_code == 0
   outcome.stdout

@@ -1,8 +1,7 @@
-const sample: Str = embed "../sample/events.csv"
-const sample_terms: Str = embed "../sample/terms.json"
+import ./helpers { sample_events, sample_terms }
 
 fn read_edited(was: Str, now: Str) -> List<Visit> {
-  read(sample.replace(was, now), terms.read(sample_terms))
+  read(sample_events.replace(was, now), terms.read(sample_terms))
 }
 
 fn refusal(was: Str, now: Str) -> Text {
@@ -22,7 +21,7 @@ test "each end is paired with its own beginning, however its hatches are written
 }
 
 test "two stoppages that are alike each need their own end" {
-  alike = sample.replace("breakdown", "rain").replace(",2 3", ",")
+  alike = sample_events.replace("breakdown", "rain").replace(",2 3", ",")
   stoppages = read(alike, terms.read(sample_terms))[0].stoppages
   expect stoppages.map(it => it.to - it.from) == [120, 600, 480]
 }
@@ -97,7 +96,7 @@ test "the log has to have the terms' ports, in their order" {
 
 test "spaces around the cells are ignored" {
   expect read_edited(":00,", ":00 , ").map(visit => visit.events)
-    == read(sample, terms.read(sample_terms)).map(visit => visit.events)
+    == read(sample_events, terms.read(sample_terms)).map(visit => visit.events)
 }
 
 test "overtime is paired as stoppages are, and isn't one of them" {
@@ -128,7 +127,7 @@ test "overtime that begins before work has started is refused, even in the same 
 
 // Returns the sample's row for this event at Volos, followed by more events in the same minute.
 fn row_and(event: Str, more: [Str]) -> (Text, Text) {
-  row = sample.lines().first_where(it => it.contains(event)) else panic("not in the sample")
+  row = sample_events.lines().first_where(it => it.contains(event)) else panic("not in the sample")
   start = row.cut_text(event).0
   (row, row + more.map(it => "\n{start}{it}").join(""))
 }
@@ -182,7 +181,7 @@ fn Layout.cells(self) -> List<List<Text>> {
   keys = copy @keys[..] + @remarks
   order = List.filled_by(keys.size, at => at).sorted_by(at => keys[at])
   var rows = List<List<Text>>()
-  for number, line in sample.lines() {
+  for number, line in sample_events.lines() {
     var cells = line.split(',').map(cell => "{cell}")
     for at in 0..@remarks.size {
       cells.push(if number == 0 and @are_remarks_named { "remark {at}" } else { "" })
@@ -206,7 +205,7 @@ fn events_in(text: Str, contract: Terms) -> List<List<Event>>? {
 test "a log is accepted with its four columns in any order, and with no others" (layout: Layout) {
   contract = terms.read(sample_terms)
   expect events_in(layout.text(layout.cells()), contract)
-    == if layout.remarks.is_empty() { events_in(sample, contract) } else { none }
+    == if layout.remarks.is_empty() { events_in(sample_events, contract) } else { none }
 }
 
 test "wherever two ditto marks or a stray comma fall, no row or hatch is lost" (layout: Layout) {
@@ -226,7 +225,7 @@ test "wherever two ditto marks or a stray comma fall, no row or hatch is lost" (
     }
   }
 
-  whole = events_in(sample, contract)
+  whole = events_in(sample_events, contract)
   for slip in slips {
     if events_in(slip, contract) is some(events) { expect events == whole }
   }

@@ -1,7 +1,6 @@
+import ./helpers { sample_terms }
 import ./terms { DailyRate }
 import ./timesheet { max_hatches }
-
-const sample_terms: Str = embed "../sample/terms.json"
 
 fn at_rate(demurrage_per_day: DailyRate) -> Terms {
   Terms { ..terms.read(sample_terms), demurrage_per_day, hatches: 5 }

@@ -1,6 +1,5 @@
+import ./helpers { sample_terms }
 import ./timesheet { Line, Pace }
-
-const sample_terms: Str = embed "../sample/terms.json"
 
 // Has a line of one minute for each of these amounts of demurrage.
 fn sheet_of(charges: [Pace]) -> Timesheet {

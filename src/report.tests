@@ -1,6 +1,5 @@
 import ./counting { HatchCount }
-
-const sample_terms: Str = embed "../sample/terms.json"
+import ./helpers { sample_terms }
 
 fn span_with(hatches: HatchCount, hatch_minutes: Int) -> Text {
   span(hatch_minutes, Terms { ..terms.read(sample_terms), hatches })

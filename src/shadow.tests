@@ -1,9 +1,7 @@
 import glue
+import ./helpers { sample_events, sample_terms }
 import ./port_log
 import ./terms
-
-const sample_terms: Str = embed "../sample/terms.json"
-const sample_events: Str = embed "../sample/events.csv"
 
 // Lists the old counter's lines at Volos, whose five hatches all count unless they're deducted.
 fn old_lines() -> List<Text> {

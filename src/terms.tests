@@ -1,14 +1,13 @@
 import tzdata
-
-const sample: Str = embed "../sample/terms.json"
+import ./helpers { sample_terms }
 
 fn refusal(was: Str, now: Str) -> Text {
-  _ = read(sample.replace(was, now)) catch e { return "{e}" }
+  _ = read(sample_terms.replace(was, now)) catch e { return "{e}" }
   "accepted"
 }
 
 test "the sample's terms are read" {
-  terms = read(sample)
+  terms = read(sample_terms)
   expect terms.demurrage_per_day == 18_000 and terms.sharing == :carry_forward
   expect terms.ports.map(port => "{port.time_zone} {port.allowance.minutes}")
     == ["Europe/Athens 2880", "Europe/Rome 1440"]
@@ -17,7 +16,7 @@ test "the sample's terms are read" {
 
 test "each exception stops the clock for the cause of that name" {
   name = each("notice", "holiday", "sunday", "rain", "breakdown", "strike", "shifting")
-  listed = sample.replace(`"rain"`, "\"{name}\"").replace(`["breakdown"]`, "[\"{name}\"]")
+  listed = sample_terms.replace(`"rain"`, "\"{name}\"").replace(`["breakdown"]`, "[\"{name}\"]")
   rules = read(listed).rules()
   expect rules.exceptions[2].name == name and rules.exceptions_on_demurrage[0].name == name
 }
@@ -54,8 +53,8 @@ test "no term has a default" {
     "exceptions",
     "exceptions_on_demurrage",
   )
-  line =
-    sample.lines().first_where(it => it.contains("\"{name}\":")) else panic("not in the sample")
+  line = sample_terms.lines().first_where(it => it.contains("\"{name}\":"))
+    else panic("not in the sample")
   expect refusal(line, "") == "\"{name}\": is needed"
 }
 
@@ -71,7 +70,7 @@ test "a port's terms have no defaults either" {
 }
 
 test "terms with no ports are refused" {
-  ports = sample.lines().filter(line => line.contains("time_zone")).join("\n")
+  ports = sample_terms.lines().filter(line => line.contains("time_zone")).join("\n")
   expect refusal(ports, "") == "must list a port"
 }
 

@@ -1,4 +1,4 @@
-fn athens() -> PortClock { PortClock.read("Europe/Athens") else panic("that's a zone") }
+import ./helpers { athens }
 
 fn shown(spans: [Span]) -> List<Text> {
   spans.map(span => "{athens().show(span.from)} to {athens().show(span.to)}")
