@@ -1,24 +1,15 @@
 // These tests run the real main, with the real Python, on a simulated machine.
-import glue
-import sim
 import server/scenarios { CommandResult, run_command, start_command, write_file }
-import ./audit
-import ./counting { Rules }
 import ./helpers { log_at_volos, sample_events, sample_terms }
-import ./model
-import ./old_counter { Counter, OldPort }
-import ./port_log { Event }
-import ./timesheet { Line, Pace }
-import ./voyage { Sharing }
 
-const sample_report: Str = embed "../sample/report.txt"
+pub const sample_report: Str = embed "../sample/report.txt"
 
-fn with_sample(scene: fn()) {
+pub fn with_sample(scene: fn()) {
   files: [(Str, [u8])] = [("terms", sample_terms.bytes), ("events", sample_events.bytes)]
   scenarios.run(main, autostart: false, files: files, scene)
 }
 
-fn failure(exit_code: u8, message: Str) -> CommandResult {
+pub fn failure(exit_code: u8, message: Str) -> CommandResult {
   CommandResult { exit_code, stderr: "waiting-clock: {message}\n" }
 }
 
@@ -121,89 +112,6 @@ test "a wrong command line exits with 2" with scenarios {
   })
 }
 
-test "if the old counter fails, no statement is printed and the exit code is 4" with scenarios {
-  OldCounter.lines.answer_next([])
-  with_sample(() => {
-    expect run_command("terms events") == failure(
-      4,
-      "the old counter failed: its statement for Volos doesn't have each minute exactly once",
-    )
-  })
-}
-
-// When Python's process is lost, or its answer doesn't fit its type, the call panics.
-table Mishap | message: Str {
-  exception  | "MemoryError"
-  crash      | "it crashed"
-}
-
-type Request = open | receive(Event) | lines
-
-// The real old counter, but for one request.
-type Unreliable { mishap: Mishap, at: Request }
-
-fn Unreliable.attempt(self, request: Request) fails glue.LibraryError {
-  if request != @at { return }
-  if @mishap == :crash { panic("the process ended") }
-  fail glue.LibraryError { message: @mishap.message }
-}
-
-Unreliable is OldCounter {
-  fn open(self, ports: [OldPort], rules: Rules, sharing: Sharing, work_ends_notice: Bool) -> Counter
-      fails glue.LibraryError {
-    @attempt(:open)
-    OldCounter.open(ports, rules, sharing, work_ends_notice)
-  }
-
-  fn receive(self, edit counter: Counter, event: Event) fails glue.LibraryError {
-    @attempt(:receive(event))
-    counter.receive(event)
-  }
-
-  fn lines(self, counter: Counter) -> List<Line> fails glue.LibraryError {
-    @attempt(:lines)
-    counter.lines()
-  }
-}
-
-test "if the old counter crashes or fails at any call, nothing is printed and the exit code is 4"
-    with scenarios {
-  var requests: List<Request> = [:open, :lines]
-  for visit in port_log.read(sample_events, terms.read(sample_terms)) {
-    for event in visit.events { requests.push(:receive(event)) }
-  }
-
-  mishap = each(Mishap.all)
-  sim.allow_panics(1)
-  with OldCounter = Unreliable { mishap, at: each(requests) } {
-    with_sample(() => {
-      expect run_command("terms events") == failure(4, "the old counter failed: {mishap.message}")
-    })
-  }
-}
-
-fn new_statement(printed: Str) -> Str? {
-  (try printed.cut_text("NEW COUNTER").1).cut_text("DISAGREEMENTS").0
-}
-
-test "nothing that the old counter says changes the new statement" (
-  allowance: Pace,
-  demurrage: Pace,
-) with scenarios {
-  for visit in port_log.read(sample_events, terms.read(sample_terms)) {
-    (from, to) = (visit.time_of(:arrived), visit.time_of(:sailed))
-    OldCounter.lines.answer_next([
-      Line { from, to, allowance, demurrage, left: 0, remark: "made up" },
-    ])
-  }
-
-  with_sample(() => {
-    printed = run_command("terms events").stdout
-    expect printed.contains("made up") and new_statement(printed) == new_statement(sample_report)
-    expect amount(printed, "New counter's bill") == "28,800.00"
-  })
-}
-
 test "a reader that goes away is reported" with scenarios {
   with_sample(() => {
     process = start_command("terms events")
@@ -233,7 +141,7 @@ fn report_at_volos(edits: [(Str, Str)], events: [Text]) -> Text {
 }
 
 // Returns the last word of the report's line that begins this way.
-fn amount(printed: Str, label: Str) -> Text? {
+pub fn amount(printed: Str, label: Str) -> Text? {
   line = try printed.lines().first_where(it => it.starts_with(label))
   try line.cut_last(' ').1
 }
@@ -473,81 +381,6 @@ test "damaged input is counted or refused, and doesn't crash" (
       expect outcome.exit_code == 0
     }
   })
-}
-
-fn report_on(drawn: model.Voyage) -> Text {
-  write_file("terms", drawn.terms_json())
-  write_file("events", drawn.events_csv())
-  outcome = run_command("terms events")
-  expect outcome.stderr == "" and outcome.exit_code == 0
-  outcome.stdout
-}
-
-fn check_against_model(drawn: model.Voyage) {
-  with_sample(() => {
-    printed = report_on(drawn)
-    (by_old, by_new) = (drawn.by_old(), drawn.by_new())
-    audit.check_heading(printed, drawn)
-    audit.check_statement(printed, "OLD COUNTER", drawn, by_old)
-    audit.check_statement(printed, "NEW COUNTER", drawn, by_new)
-    audit.check_disagreements(printed, drawn, by_old, by_new)
-  })
-}
-
-test "every printed line matches a model that goes a minute at a time" (drawn: model.Voyage)
-    with scenarios {
-  check_against_model(drawn)
-}
-
-test "voyages whose events fall on the hour, and so often tie, match the model" (
-  drawn: model.Voyage,
-) with scenarios {
-  check_against_model(drawn.on_the_hour())
-}
-
-test "busy voyages match the model, in each season and from each port" with scenarios {
-  set_time_limit(120s)
-  check_against_model(
-    model.busy_voyage(each(model.Season.all), each(model.Harbour.all), each(model.Sharing.all))
-  )
-}
-
-test "long voyages with many stoppages match the model" with scenarios {
-  set_time_limit(120s)
-  first = each(model.Harbour.volos, model.Harbour.limassol)
-  voyage = model.long_voyage(each(model.Season.all), first, each(model.Sharing.all))
-  check_against_model(voyage.on_the_hour())
-}
-
-test "busy voyages with working weeks match the model" with scenarios {
-  set_time_limit(120s)
-  check_against_model(
-    model.working_voyage(each(model.Season.all), each(model.Harbour.all), each(model.Sharing.all))
-  )
-}
-
-test "busy voyages with shifts match the model" with scenarios {
-  set_time_limit(120s)
-  check_against_model(
-    model.shifting_voyage(each(model.Season.all), each(model.Harbour.all), each(model.Sharing.all))
-  )
-}
-
-fn check_agreement(drawn: model.Voyage) {
-  with_sample(() => {
-    expect report_on(drawn.without_overlaps()).count("The counters agree.") == drawn.stays.size
-  })
-}
-
-test "the counters agree when no stoppages overlap" (drawn: model.Voyage) with scenarios {
-  check_agreement(each(drawn, drawn.on_the_hour()))
-}
-
-test "the counters agree on long voyages, with each stoppage that overlaps left out"
-    with scenarios {
-  check_agreement(
-    model.long_voyage(each(model.Season.all), each(model.Harbour.all), each(model.Sharing.all))
-  )
 }
 
 test "a remark lists notice, holidays by date, the weekend, logged stoppages and then overtime"
