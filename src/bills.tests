@@ -1,10 +1,10 @@
 // What the command bills and remarks for particular voyages.
 import server/scenarios { CommandResult, run_command, write_file }
-import ./helpers { sample_events }
+import ./helpers { log_at_volos, sample_events }
 import ./main { amount, run_at_volos, sample_report, with_sample }
 
-fn report_at_volos(edits: [(Str, Str)], events: [Text]) -> Text {
-  outcome = run_at_volos(edits, events)
+fn report_at_volos(edits: [(Str, Str)], rows: [Text]) -> Text {
+  outcome = run_at_volos(edits, log_at_volos(rows))
   expect outcome.exit_code == 0
   outcome.stdout
 }

@@ -1,7 +1,7 @@
 // These tests run the real main, with the real Python, on a simulated machine. The helpers here
 // also serve bills.tests, refusals.tests, old_counter.tests and generated.tests.
 import server/scenarios { CommandResult, run_command, start_command, write_file }
-import ./helpers { log_at_volos, sample_events, sample_terms }
+import ./helpers { sample_events, sample_terms }
 
 pub const sample_report: Str = embed "../sample/report.txt"
 
@@ -20,16 +20,16 @@ pub fn failure(exit_code: u8, message: Str) -> CommandResult {
 }
 
 // Returns the sample's terms for Volos alone, edited.
-pub fn terms_for_volos(edits: [(Str, Str)]) -> Text {
+fn terms_for_volos(edits: [(Str, Str)]) -> Text {
   var edited =
     sample_terms.lines().filter(line => not line.contains("Ravenna")).join("\n").replace("},", "}")
   for (was, now) in edits { edited = edited.replace(was, now) }
   edited
 }
 
-pub fn run_at_volos(edits: [(Str, Str)], events: [Text]) -> CommandResult {
+pub fn run_at_volos(edits: [(Str, Str)], log: Str) -> CommandResult {
   write_file("terms", terms_for_volos(edits))
-  write_file("events", log_at_volos(events))
+  write_file("events", log)
   run_command("terms events")
 }
 

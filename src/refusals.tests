@@ -1,7 +1,13 @@
 // Terms and logs that the command refuses, and what it says of each.
 import server/scenarios { run_command, write_file }
-import ./helpers { sample_events, sample_terms }
-import ./main { failure, run_at_volos, terms_for_volos, with_cases, with_sample }
+import ./helpers { log_at_volos, sample_events, sample_terms }
+import ./main { failure, run_at_volos, with_cases, with_sample }
+
+// The log of a call at Volos from 1 to 5 February 2027, with these rows while the cargo is worked.
+fn february_log(rows: [Text] = []) -> Text {
+  before = ["arrived", "notice tendered", "work started"].map(it => "2027-02-01 06:00,{it},")
+  log_at_volos(before + rows + ["2027-02-04 12:00,cargo completed,", "2027-02-05 08:00,sailed,"])
+}
 
 test "bad input prints no statement, and says where it's wrong" with scenarios {
   with_sample(() => {
@@ -53,16 +59,7 @@ test "a weekend whose ends are the same moment is refused by name" with scenario
 test "a weekend that's written backwards, or lasts 96 hours, is refused" with scenarios {
   weekend = each("Mon 08:00 to Fri 17:00", "Thu 08:00 to Mon 08:00")
   with_sample(() => {
-    outcome = run_at_volos(
-      [(`"GR"`, "\"GR\", \"weekend\": \"{weekend}\"")],
-      [
-        "2027-02-01 06:00,arrived,",
-        "2027-02-01 06:00,notice tendered,",
-        "2027-02-01 06:00,work started,",
-        "2027-02-04 12:00,cargo completed,",
-        "2027-02-05 08:00,sailed,",
-      ],
-    )
+    outcome = run_at_volos([(`"GR"`, "\"GR\", \"weekend\": \"{weekend}\"")], february_log())
     expect outcome == failure(1, `terms: "ports[0].weekend": must be shorter than 96 hours`)
   })
 }
@@ -70,22 +67,14 @@ test "a weekend that's written backwards, or lasts 96 hours, is refused" with sc
 test "an Italian port that's left as GR is refused, and doesn't get Greek holidays" with scenarios {
   with_sample(() => {
     write_file("terms", sample_terms.replace(`"IT"`, `"GR"`))
-    write_file(
-      "events",
+    at_ravenna = """
+      Ravenna,2027-03-25 00:00,arrived,
+      Ravenna,2027-03-25 00:00,notice tendered,
+      Ravenna,2027-03-25 00:00,work started,
+      Ravenna,2027-03-27 00:00,cargo completed,
+      Ravenna,2027-03-27 00:00,sailed,
       """
-        port,time,event,hatches
-        Volos,2027-02-01 06:00,arrived,
-        Volos,2027-02-01 06:00,notice tendered,
-        Volos,2027-02-01 06:00,work started,
-        Volos,2027-02-04 12:00,cargo completed,
-        Volos,2027-02-05 08:00,sailed,
-        Ravenna,2027-03-25 00:00,arrived,
-        Ravenna,2027-03-25 00:00,notice tendered,
-        Ravenna,2027-03-25 00:00,work started,
-        Ravenna,2027-03-27 00:00,cargo completed,
-        Ravenna,2027-03-27 00:00,sailed,
-        """,
-    )
+    write_file("events", february_log() + at_ravenna)
     expect run_command("terms events")
       == failure(1, "terms: Ravenna is in Europe/Rome, so its country must be IT")
   })
@@ -96,16 +85,7 @@ const wrong_offset = "the offset must be the port's own at that time, or UTC's, 
 test "a range of times isn't taken for an offset" with scenarios {
   range = each("2027-02-04 12:00-12:30", "2027-02-03 23:00-00:00")
   with_sample(() => {
-    outcome = run_at_volos(
-      [],
-      [
-        "2027-02-01 06:00,arrived,",
-        "2027-02-01 06:00,notice tendered,",
-        "2027-02-01 06:00,work started,",
-        "{range},cargo completed,",
-        "2027-02-05 08:00,sailed,",
-      ],
-    )
+    outcome = run_at_volos([], february_log().replace("2027-02-04 12:00", range))
     expect outcome == failure(1, "events: line 5: {wrong_offset}")
   })
 }
@@ -115,23 +95,15 @@ const wrong_column = "the log can't have any column but port, time, event and ha
 test "a column of remarks, in which two ditto marks would hide a shower, is refused"
     with scenarios {
   with_sample(() => {
-    write_file("terms", terms_for_volos([]))
-    write_file(
-      "events",
-      """
-        port,time,event,hatches,remarks
-        Volos,2027-02-01 06:00,arrived,,
-        Volos,2027-02-01 06:00,notice tendered,,
-        Volos,2027-02-01 06:00,work started,,
-        Volos,2027-02-01 10:00,rain began,,
-        Volos,2027-02-01 12:00,rain ended,,"
-        Volos,2027-02-02 08:00,rain began,,
-        Volos,2027-02-02 16:00,rain ended,,"
-        Volos,2027-02-04 12:00,cargo completed,,
-        Volos,2027-02-05 08:00,sailed,,
-        """,
-    )
-    expect run_command("terms events") == failure(1, "events: line 1: {wrong_column}")
+    showers = february_log([
+      "2027-02-01 10:00,rain began,",
+      "2027-02-01 12:00,rain ended,",
+      "2027-02-02 08:00,rain began,",
+      "2027-02-02 16:00,rain ended,",
+    ])
+    with_remarks = showers.replace("\n", ",\n").replace("hatches,", "hatches,remarks")
+    outcome = run_at_volos([], with_remarks.replace("ended,,", `ended,,"`))
+    expect outcome == failure(1, "events: line 1: {wrong_column}")
   })
 }
 
@@ -144,17 +116,7 @@ test "a nameless column, into which a comma would push a hatch, is refused" with
 
 test "rain that never ends is refused when the ship sails" with scenarios {
   with_sample(() => {
-    outcome = run_at_volos(
-      [],
-      [
-        "2027-02-01 06:00,arrived,",
-        "2027-02-01 06:00,notice tendered,",
-        "2027-02-01 06:00,work started,",
-        "2027-02-02 08:00,rain began,",
-        "2027-02-04 12:00,cargo completed,",
-        "2027-02-05 08:00,sailed,",
-      ],
-    )
+    outcome = run_at_volos([], february_log(["2027-02-02 08:00,rain began,"]))
     expect outcome == failure(1, "events: line 7: the rain of Tue 02 Feb 08:00 hasn't ended")
   })
 }
