@@ -1,41 +1,33 @@
 // Gathers all that can stop the clock in a call: the notice period, the days off and the log's
 // stoppages.
 import time
-import ./counting { Call, Cause, Stoppage, is_right, unexcused }
+import ./counting { Call, is_right, unexcused }
 import ./holidays { DayOff, Holidays }
 import ./port_log { Milestone, Visit }
+import ./spells { Cause, Spell, is_stopped }
 import ./terms { Port, Terms }
 import ./timesheet { Line, Minute }
 import ./voyage { Leg }
 import ./working_week { OfficeHours, Span, first_outside, is_within, nights }
 
-// Says that one of these stoppages holds the hatch in that minute, for that cause.
-spec fn is_stopped(stoppages: [Stoppage], cause: Cause, hatch: Int, minute: Int) -> Bool {
-  any stoppage in stoppages {
-    stoppage.cause == cause
-      and stoppage.from <= minute < stoppage.to
-      and (stoppage.hatches.size == 0 or stoppage.hatches.has(hatch))
-  }
-}
-
 spec fn has_reached(visit: Visit, milestone: Milestone, minute: Int) -> Bool {
   visit.times.get(milestone) is some(at) and at <= minute
 }
 
-// Says that `minute` is outside the office's nights, and outside each day off among the stoppages.
-spec fn is_open(office: OfficeHours, visit: Visit, stoppages: [Stoppage], minute: Int) -> Bool {
+// Says that `minute` is outside the office's nights, and outside each day off among the spells.
+spec fn is_open(office: OfficeHours, visit: Visit, spells: [Spell], minute: Int) -> Bool {
   (tendered, completed) = (visit.time_of(:tendered), visit.time_of(:completed))
   not is_within(nights(office, visit.port.time_zone, tendered, completed), minute)
-    and every stoppage in stoppages {
-      not (stoppage.cause is :holiday | :sunday and stoppage.from <= minute < stoppage.to)
+    and every spell in spells {
+      not (spell.kind is :stoppage(:holiday | :sunday) and spell.from <= minute < spell.to)
     }
 }
 
 // Notice is in effect once it has been tendered, and any office has been open since.
-spec fn is_in_effect(visit: Visit, stoppages: [Stoppage], minute: Int) -> Bool {
+spec fn is_in_effect(visit: Visit, spells: [Spell], minute: Int) -> Bool {
   has_reached(visit, :tendered, minute)
     and if visit.port.office_hours is some(office) {
-      any open in visit.time_of(:tendered)..minute + 1 { is_open(office, visit, stoppages, open) }
+      any open in visit.time_of(:tendered)..minute + 1 { is_open(office, visit, spells, open) }
     } else {
       true
     }
@@ -45,12 +37,12 @@ spec fn is_in_effect(visit: Visit, stoppages: [Stoppage], minute: Int) -> Bool {
 // ends sooner if the cargo is completed, or if work starts and the terms say that it does.
 spec fn is_under_notice(
   visit: Visit,
-  stoppages: [Stoppage],
+  spells: [Spell],
   work_ends_notice: Bool,
   minute: Int,
 ) -> Bool {
   has_reached(visit, :arrived, minute)
-    and not is_in_effect(visit, stoppages, minute - visit.port.notice_period.minutes)
+    and not is_in_effect(visit, spells, minute - visit.port.notice_period.minutes)
     and not has_reached(visit, :completed, minute)
     and not (work_ends_notice and has_reached(visit, :started, minute))
 }
@@ -109,6 +101,8 @@ spec fn are_dates_of(
   }
 }
 
+spec fn overtime_in(spells: [Spell]) -> [Spell] { spells.filter(it => it.kind == :overtime) }
+
 pub fn leg(visit: Visit, terms: Terms) -> Leg {
   claim fails == Holidays.days_off failed _
   claim if succeeds {
@@ -121,9 +115,9 @@ pub fn leg(visit: Visit, terms: Terms) -> Leg {
   // The log's overtime is counted at a port that says "unless used", and none is at any other.
   claim if succeeds {
     if visit.port.unless_used {
-      result.call.overtime == visit.overtime
+      overtime_in(result.call.spells) == overtime_in(visit.spells)
     } else {
-      result.call.overtime.size == 0
+      overtime_in(result.call.spells).size == 0
     }
   }
 
@@ -131,9 +125,9 @@ pub fn leg(visit: Visit, terms: Terms) -> Leg {
   claim if succeeds {
     every hatch: Int {
       every minute in result.call.arrived..result.call.completed {
-        is_stopped(result.call.stoppages, :notice, hatch, minute)
-          == (is_under_notice(visit, result.call.stoppages, terms.work_ends_notice, minute)
-            or is_stopped(visit.stoppages, :notice, hatch, minute))
+        is_stopped(result.call.spells, :notice, hatch, minute)
+          == (is_under_notice(visit, result.call.spells, terms.work_ends_notice, minute)
+            or is_stopped(visit.spells, :notice, hatch, minute))
       }
     }
   }
@@ -141,11 +135,11 @@ pub fn leg(visit: Visit, terms: Terms) -> Leg {
   // Once notice is in effect, the owner never waits longer than the period.
   claim if succeeds {
     every minute: Int {
-      every stoppage in result.call.stoppages {
-        if stoppage.cause == :notice
-            and not visit.stoppages.has(stoppage)
-            and is_in_effect(visit, result.call.stoppages, minute) {
-          stoppage.to <= minute + visit.port.notice_period.minutes
+      every spell in result.call.spells {
+        if spell.kind == :stoppage(:notice)
+            and not visit.spells.has(spell)
+            and is_in_effect(visit, result.call.spells, minute) {
+          spell.to <= minute + visit.port.notice_period.minutes
         }
       }
     }
@@ -162,8 +156,8 @@ pub fn leg(visit: Visit, terms: Terms) -> Leg {
     any Holidays.days_off(_, _, _) returned days {
       every cause: Cause, hatch: Int, minute: Int {
         if cause != :notice {
-          is_stopped(result.call.stoppages, cause, hatch, minute)
-            == (is_stopped(visit.stoppages, cause, hatch, minute)
+          is_stopped(result.call.spells, cause, hatch, minute)
+            == (is_stopped(visit.spells, cause, hatch, minute)
               or is_day_off(days, visit, cause, minute))
         }
       }
@@ -172,17 +166,15 @@ pub fn leg(visit: Visit, terms: Terms) -> Leg {
 
   arrived = visit.time_of(:arrived)
   completed = visit.time_of(:completed)
-  others = days_off(visit) + visit.stoppages
+  counted = visit.spells.filter(it => visit.port.unless_used or it.kind != :overtime)
+  others = days_off(visit) + counted
   effective = takes_effect(visit, others)
-  stoppages = notice(visit, effective, terms.work_ends_notice) + others
+  spells = notice(visit, effective, terms.work_ends_notice) + others
 
   // The waits that were just added don't shut the office.
-  prove every minute: Int {
-    is_in_effect(visit, stoppages, minute) == (effective <= minute)
-  }
+  prove every minute: Int { is_in_effect(visit, spells, minute) == (effective <= minute) }
 
-  var call = Call { arrived, completed, sailed: visit.time_of(:sailed), stoppages }
-  if visit.port.unless_used { call.overtime = visit.overtime }
+  call = Call { arrived, completed, sailed: visit.time_of(:sailed), spells }
   Leg { call, allowed: visit.port.allowance.minutes }
 }
 
@@ -192,7 +184,7 @@ pub proof fn notice_is_free(line: Line, call: Call, terms: Terms, minute: Int) {
   spec left = line.left - line.allowance * (minute - line.from)
 
   require is_right(line, call, terms.rules(), minute), left >= 0
-  require every hatch: Int { is_stopped(call.stoppages, :notice, hatch, minute) }
+  require every hatch: Int { is_stopped(call.spells, :notice, hatch, minute) }
 
   claim line.allowance == 0
   claim if left > 0 or terms.exceptions_on_demurrage.has(:notice) { line.demurrage == 0 }
@@ -204,7 +196,7 @@ pub proof fn shifting_uses_no_allowance(line: Line, call: Call, terms: Terms, mi
   spec left = line.left - line.allowance * (minute - line.from)
 
   require is_right(line, call, terms.rules(), minute), left >= 0
-  require every hatch: Int { is_stopped(call.stoppages, :shifting, hatch, minute) }
+  require every hatch: Int { is_stopped(call.spells, :shifting, hatch, minute) }
 
   claim line.allowance == 0
   claim if left > 0 { line.demurrage == 0 }
@@ -214,60 +206,59 @@ pub proof fn shifting_uses_no_allowance(line: Line, call: Call, terms: Terms, mi
 // even on overtime. If they don't, just the same hatches are as would be without the shift.
 pub proof fn shifting_stops_demurrage_if_listed(line: Line, call: Call, terms: Terms, minute: Int) {
   spec rules = terms.rules()
-  spec others = call.stoppages.filter(it => it.cause != :shifting)
+  spec others = call.spells.filter(it => it.kind != :stoppage(:shifting))
 
   require is_right(line, call, rules, minute), minute < call.completed
   require line.left - line.allowance * (minute - line.from) == 0
 
   spec is_listed = terms.exceptions_on_demurrage.has(:shifting)
-  claim if is_listed and every hatch: Int { is_stopped(call.stoppages, :shifting, hatch, minute) } {
+  claim if is_listed and every hatch: Int { is_stopped(call.spells, :shifting, hatch, minute) } {
     line.demurrage == 0
   }
 
   claim if not is_listed {
-    line.demurrage
-      == unexcused(others, call.overtime, rules.exceptions_on_demurrage, rules.hatches, minute)
+    line.demurrage == unexcused(others, rules.exceptions_on_demurrage, rules.hatches, minute)
   }
 }
 
 // The notice period runs by the clock on the wall, through rain, shifts and holidays.
-fn notice(visit: Visit, effective: Minute, work_ends_notice: Bool) -> List<Stoppage> {
+fn notice(visit: Visit, effective: Minute, work_ends_notice: Bool) -> List<Spell> {
   latest = visit.time_of(if work_ends_notice { :started } else { :completed })
   tendered = min(visit.time_of(:tendered), latest)
   start = min(effective, latest)
   end: Minute = min(effective + visit.port.notice_period.minutes, latest)
   [
-    Stoppage {
-      cause: :notice,
+    Spell {
+      kind: :stoppage(:notice),
       from: visit.time_of(:arrived),
       to: tendered,
       label: "awaiting notice",
     },
-    Stoppage { cause: :notice, from: tendered, to: start, label: "awaiting office hours" },
-    Stoppage { cause: :notice, from: start, to: end, label: "notice period" },
+    Spell { kind: :stoppage(:notice), from: tendered, to: start, label: "awaiting office hours" },
+    Spell { kind: :stoppage(:notice), from: start, to: end, label: "notice period" },
   ]
 }
 
 // Returns when notice takes effect, or some time that's no sooner than the cargo's completion if it
 // hasn't by then. A day off shuts the office whether or not it's excepted, and whatever its
 // hatches.
-fn takes_effect(visit: Visit, stoppages: [Stoppage]) -> Minute {
+fn takes_effect(visit: Visit, spells: [Spell]) -> Minute {
   claim visit.times.get(:tendered) is some(at) and at <= result
-  claim every minute: Int { is_in_effect(visit, stoppages, minute) == (result <= minute) }
+  claim every minute: Int { is_in_effect(visit, spells, minute) == (result <= minute) }
 
   tendered = visit.time_of(:tendered)
   office = visit.port.office_hours else return tendered
   shut = nights(office, visit.port.time_zone, tendered, visit.time_of(:completed))
-    + stoppages.filter(it => it.cause.is_day_off()).map(it => Span { from: it.from, to: it.to })
+    + spells.filter(it => it.is_day_off()).map(it => Span { from: it.from, to: it.to })
   effective = first_outside(shut, tendered)
-  prove is_open(office, visit, stoppages, effective)
+  prove is_open(office, visit, spells, effective)
   effective
 }
 
 // Returns the holidays by date, and then the Sundays or weekends, which is their order in a remark.
-fn days_off(visit: Visit) -> List<Stoppage> {
+fn days_off(visit: Visit) -> List<Spell> {
   claim if succeeds {
-    every stoppage in result { stoppage.cause is :holiday | :sunday }
+    every spell in result { spell.kind is :stoppage(:holiday | :sunday) }
   }
 
   port = visit.port
@@ -275,8 +266,12 @@ fn days_off(visit: Visit) -> List<Stoppage> {
   (first, last) = calendar_dates(port, arrived, completed)
   listed = Holidays.days_off(port.country, first, last)
   weekly = if port.weekend is some(weekend) {
-    weekend.between(port.time_zone, arrived, completed)
-      .map(span => Stoppage { cause: :sunday, from: span.from, to: span.to, label: "weekend" })
+    weekend.between(port.time_zone, arrived, completed).map(span => Spell {
+      kind: :stoppage(:sunday),
+      from: span.from,
+      to: span.to,
+      label: "weekend",
+    })
   } else {
     sundays(listed, port)
   }
@@ -299,22 +294,22 @@ fn calendar_dates(port: Port, from: Minute, to: Minute) -> (time.Date, time.Date
   (first, last)
 }
 
-fn holidays(listed: [DayOff], port: Port) -> List<Stoppage> {
+fn holidays(listed: [DayOff], port: Port) -> List<Spell> {
   listed.filter_map(day => {
     label = try day.holiday
     if port.holiday_hours is some(hours) {
       (from, to) = hours.around(port.time_zone, day.date)
-      Stoppage { cause: :holiday, from: Minute(from), to: Minute(to), label }
+      Spell { kind: :stoppage(:holiday), from: Minute(from), to: Minute(to), label }
     } else {
       (from, to) = port.time_zone.day(day.date)
-      Stoppage { cause: :holiday, from, to, label }
+      Spell { kind: :stoppage(:holiday), from, to, label }
     }
   })
 }
 
-fn sundays(listed: [DayOff], port: Port) -> List<Stoppage> {
+fn sundays(listed: [DayOff], port: Port) -> List<Spell> {
   listed.filter(day => day.is_sunday).map(day => {
     (from, to) = port.time_zone.day(day.date)
-    Stoppage { cause: :sunday, from, to, label: "Sunday" }
+    Spell { kind: :stoppage(:sunday), from, to, label: "Sunday" }
   })
 }

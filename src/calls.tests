@@ -11,8 +11,8 @@ fn stoppages_with(fields: Str, rows: [Text], work_ends_notice: Bool = false) -> 
   visits = port_log.read(log_at_volos(rows), contract)
 
   clock = contract.ports[0].time_zone
-  leg(visits[0], contract).call.stoppages
-    .filter(it => it.from < it.to)
+  leg(visits[0], contract).call.spells
+    .filter(it => it.kind != :overtime and it.from < it.to)
     .map(it => "{it.label}: {clock.show(it.from)} to {clock.show(it.to)}")
 }
 
@@ -56,8 +56,8 @@ test "a later port's days off follow its own calendar and its own clock" {
   contract = terms.read(sample_terms)
   visits = port_log.read(sample_events.replace("2026-04-18", "2026-04-26"), contract)
   rome = contract.ports[1].time_zone
-  expect leg(visits[1], contract).call.stoppages
-      .filter(it => it.cause is :holiday | :sunday)
+  expect leg(visits[1], contract).call.spells
+      .filter(it => it.kind is :stoppage(:holiday | :sunday))
       .map(it => "{it.label}: {rome.show(it.from)} to {rome.show(it.to)}")
     == [
       "Liberation Day: Sat 25 Apr 00:00 to Sun 26 Apr 00:00",

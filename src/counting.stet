@@ -1,10 +1,7 @@
 // The new counter. It asks of each hatch whether anything excuses it, so overlapping stoppages
 // can't be deducted twice, and the end of one can't restart a hatch that another still holds.
+import ./spells { Cause, Spell, includes, is_on_overtime }
 import ./timesheet { Line, Minute, Timesheet, max_hatches }
-
-pub type Cause = notice | holiday | sunday | rain | breakdown | strike | shifting
-
-pub fn Cause.is_day_off(self) -> Bool { self is :holiday | :sunday }
 
 pub type HatchCount = Int where 1 <= it <= max_hatches
 
@@ -15,57 +12,22 @@ pub data Rules {
   exceptions_on_demurrage: List<Cause>,  // and these after it has run out
 }
 
-pub data Stoppage {
-  cause: Cause,
-  from: Minute,
-  to: Minute,
-  hatches: List<Int> = [],  // numbered from 1, or empty for the whole ship
-  label: Text,              // what the statement calls it
-}
-
-// A spell of work that no day off interrupts. Its fields are as a stoppage's.
-pub data Overtime { from: Minute, to: Minute, hatches: List<Int> = [], label: Text }
-
-// One stay in port. The stoppages and the overtime may overlap, and come in any order.
-pub data Call {
-  arrived: Minute,
-  completed: Minute,
-  sailed: Minute,
-  stoppages: List<Stoppage>,
-  overtime: List<Overtime> = [],
-} where arrived <= completed <= sailed
-
-spec fn is_on_overtime(overtime: [Overtime], hatch: Int, minute: Int) -> Bool {
-  any spell in overtime {
-    spell.from <= minute < spell.to and (spell.hatches.size == 0 or spell.hatches.has(hatch))
-  }
-}
+// One stay in port. The spells may overlap, and come in any order.
+pub data Call { arrived: Minute, completed: Minute, sailed: Minute, spells: List<Spell> }
+  where arrived <= completed <= sailed
 
 // The contract's rule for one hatch in one minute, in the words that the claims use.
-pub spec fn is_excused(
-  stoppages: [Stoppage],
-  overtime: [Overtime],
-  exceptions: [Cause],
-  hatch: Int,
-  minute: Int,
-) -> Bool {
-  any stoppage in stoppages {
-    stoppage.from <= minute < stoppage.to
-      and exceptions.has(stoppage.cause)
-      and (stoppage.hatches.size == 0 or stoppage.hatches.has(hatch))
-      and not (stoppage.cause is :holiday | :sunday and is_on_overtime(overtime, hatch, minute))
+pub spec fn is_excused(spells: [Spell], exceptions: [Cause], hatch: Int, minute: Int) -> Bool {
+  any spell in spells {
+    spell.kind is :stoppage(cause)
+      and exceptions.has(cause)
+      and spell.covers(hatch, minute)
+      and not (cause is :holiday | :sunday and is_on_overtime(spells, hatch, minute))
   }
 }
 
-pub spec fn unexcused(
-  stoppages: [Stoppage],
-  overtime: [Overtime],
-  exceptions: [Cause],
-  hatches: Int,
-  minute: Int,
-) -> Int {
-  range_list(1, hatches + 1)
-    .count(hatch => not is_excused(stoppages, overtime, exceptions, hatch, minute))
+pub spec fn unexcused(spells: [Spell], exceptions: [Cause], hatches: Int, minute: Int) -> Int {
+  range_list(1, hatches + 1).count(hatch => not is_excused(spells, exceptions, hatch, minute))
 }
 
 // Says that `line` has `minute` right. The hatches that nothing excuses are taken from the
@@ -74,7 +36,7 @@ pub spec fn is_right(line: Line, call: Call, rules: Rules, minute: Int) -> Bool 
   left = line.left - line.allowance * (minute - line.from)
   exceptions = if left > 0 { rules.exceptions } else { rules.exceptions_on_demurrage }
   due = if minute < call.completed {
-    unexcused(call.stoppages, call.overtime, exceptions, rules.hatches, minute)
+    unexcused(call.spells, exceptions, rules.hatches, minute)
   } else {
     0
   }
@@ -123,9 +85,10 @@ pub proof fn only_listed_exceptions_stop_demurrage(
 ) {
   require is_right(line, call, rules, minute), minute < call.completed
   require line.left - line.allowance * (minute - line.from) == 0
-  require every stoppage in call.stoppages {
-    not (stoppage.from <= minute < stoppage.to
-      and rules.exceptions_on_demurrage.has(stoppage.cause))
+  require every spell in call.spells {
+    not (spell.from <= minute < spell.to
+      and spell.kind is :stoppage(cause)
+      and rules.exceptions_on_demurrage.has(cause))
   }
 
   claim line.demurrage == rules.hatches
@@ -146,19 +109,20 @@ pub proof fn overtime_counts_only_what_is_worked(
 
   require is_right(line, call, rules, minute), minute < call.completed
 
-  spec without = unexcused(call.stoppages, [], exceptions, rules.hatches, minute)
+  spec stoppages = call.spells.filter(it => it.kind != :overtime)
+  spec without = unexcused(stoppages, exceptions, rules.hatches, minute)
   claim without <= counted
-  claim counted <= without + hatches.count(hatch => is_on_overtime(call.overtime, hatch, minute))
-  claim counted <= hatches.count(hatch => not is_idle(call.stoppages, exceptions, hatch, minute))
+  claim counted <= without + hatches.count(hatch => is_on_overtime(call.spells, hatch, minute))
+  claim counted <= hatches.count(hatch => not is_idle(call.spells, exceptions, hatch, minute))
 }
 
 // Says that excepted rain, breakdown, strike, shifting or notice holds the hatch.
-spec fn is_idle(stoppages: [Stoppage], exceptions: [Cause], hatch: Int, minute: Int) -> Bool {
-  any stoppage in stoppages {
-    stoppage.cause is :rain | :breakdown | :strike | :shifting | :notice
-      and exceptions.has(stoppage.cause)
-      and stoppage.from <= minute < stoppage.to
-      and (stoppage.hatches.size == 0 or stoppage.hatches.has(hatch))
+spec fn is_idle(spells: [Spell], exceptions: [Cause], hatch: Int, minute: Int) -> Bool {
+  any spell in spells {
+    spell.kind is :stoppage(cause)
+      and cause is :rain | :breakdown | :strike | :shifting | :notice
+      and exceptions.has(cause)
+      and spell.covers(hatch, minute)
   }
 }
 
@@ -205,37 +169,50 @@ fn next_line(call: Call, rules: Rules, from: Minute, left: Int) -> Line {
   }
 
   exceptions = if left > 0 { rules.exceptions } else { rules.exceptions_on_demurrage }
-  current = call.stoppages.filter(stoppage => stoppage.from <= from < stoppage.to)
-  overtime = call.overtime.filter(spell => spell.from <= from < spell.to)
-  counting = hatches_counting(current, overtime, exceptions, rules.hatches)
+  (stoppages, overtime) = going_on(call.spells, from)
+  counting = hatches_counting(stoppages, overtime, exceptions, rules.hatches)
   allowance = min(counting, left)
   change = next_change(call, from)
 
   // If the allowance runs out partway through a minute, that minute gets a line of its own.
   to = if allowance == 0 { change } else { from + min(change - from, left / allowance) }
-  remark = describe(current, overtime, exceptions, counting, rules.hatches)
+  remark = describe(stoppages, overtime, exceptions, counting, rules.hatches)
   Line { from, to, allowance, demurrage: counting - allowance, left, remark }
+}
+
+// Returns the stoppages and the overtime that are going on in this minute.
+fn going_on(spells: [Spell], now: Minute) -> (List<Spell>, List<Spell>) {
+  claim result.0 == spells.filter(it => it.from <= now < it.to and it.kind != :overtime)
+  claim result.1 == spells.filter(it => it.from <= now < it.to and it.kind == :overtime)
+
+  var stoppages = List<Spell>(), overtime = List<Spell>()
+  for spell in spells {
+    if now < spell.from or now >= spell.to { continue }
+    if spell.kind == :overtime { overtime.push(spell) } else { stoppages.push(spell) }
+  }
+
+  (stoppages, overtime)
 }
 
 // Returns how many of the ship's hatches no excepted stoppage holds. A day off doesn't hold one
 // that's on overtime.
 fn hatches_counting(
-  current: [Stoppage],
-  overtime: [Overtime],
+  stoppages: [Spell],
+  overtime: [Spell],
   exceptions: [Cause],
   hatches: HatchCount,
 ) -> Int {
   claim 0 <= result <= hatches
-  claim result
-    == range_list(1, hatches + 1).count(hatch => not is_held(current, overtime, exceptions, hatch))
+  claim result == range_list(1, hatches + 1)
+    .count(hatch => not is_held(stoppages, overtime, exceptions, hatch))
 
   var counting = 0
   for hatch in 1..hatches + 1 {
-    is_worked = overtime.any(spell => includes(spell.hatches, hatch))
-    is_stopped = current.any(
-      stoppage => exceptions.has(stoppage.cause)
-        and includes(stoppage.hatches, hatch)
-        and not (is_worked and stoppage.cause.is_day_off())
+    is_worked = overtime.any(spell => spell.is_at(hatch))
+    is_stopped = stoppages.any(
+      stoppage => stoppage.is_excepted(exceptions)
+        and stoppage.is_at(hatch)
+        and not (is_worked and stoppage.is_day_off())
     )
     if not is_stopped { counting += 1 }
   }
@@ -243,42 +220,26 @@ fn hatches_counting(
   counting
 }
 
-spec fn is_held(
-  current: [Stoppage],
-  overtime: [Overtime],
-  exceptions: [Cause],
-  hatch: Int,
-) -> Bool {
-  any stoppage in current {
-    exceptions.has(stoppage.cause)
-      and (stoppage.hatches.size == 0 or stoppage.hatches.has(hatch))
-      and not (stoppage.cause is :holiday | :sunday
-        and any spell in overtime { spell.hatches.size == 0 or spell.hatches.has(hatch) })
+spec fn is_held(stoppages: [Spell], overtime: [Spell], exceptions: [Cause], hatch: Int) -> Bool {
+  any stoppage in stoppages {
+    stoppage.kind is :stoppage(cause)
+      and exceptions.has(cause)
+      and includes(stoppage.hatches, hatch)
+      and not (cause is :holiday | :sunday
+        and any spell in overtime { includes(spell.hatches, hatch) })
   }
 }
 
-fn includes(hatches: [Int], hatch: Int) -> Bool { hatches.is_empty() or hatches.has(hatch) }
-
-// Returns the first minute after `now` at which a stoppage or overtime begins or ends, or the cargo
-// completes.
+// Returns the first minute after `now` at which a spell begins or ends, or the cargo completes.
 fn next_change(call: Call, now: Minute) -> Minute {
   require now < call.completed
   claim now < result <= call.completed
-  claim every stoppage in call.stoppages {
-    not (now < stoppage.from < result) and not (now < stoppage.to < result)
-  }
-
-  claim every spell in call.overtime {
+  claim every spell in call.spells {
     not (now < spell.from < result) and not (now < spell.to < result)
   }
 
   var change = call.completed
-  for stoppage in call.stoppages {
-    if now < stoppage.from < change { change = stoppage.from }
-    if now < stoppage.to < change { change = stoppage.to }
-  }
-
-  for spell in call.overtime {
+  for spell in call.spells {
     if now < spell.from < change { change = spell.from }
     if now < spell.to < change { change = spell.to }
   }
@@ -289,15 +250,19 @@ fn next_change(call: Call, now: Minute) -> Minute {
 // Names every stoppage, even those that don't stop the clock, since a reader will look for them.
 // Overtime comes after them.
 fn describe(
-  current: [Stoppage],
-  overtime: [Overtime],
+  stoppages: [Spell],
+  overtime: [Spell],
   exceptions: [Cause],
   counting: Int,
   hatches: Int,
 ) -> Text {
-  if current.is_empty() and overtime.is_empty() { return "time counts" }
-  stopped = current.map(stoppage => {
-    if exceptions.has(stoppage.cause) { stoppage.label } else { "{stoppage.label} (not excepted)" }
+  if stoppages.is_empty() and overtime.is_empty() { return "time counts" }
+  stopped = stoppages.map(stoppage => {
+    if stoppage.is_excepted(exceptions) {
+      stoppage.label
+    } else {
+      "{stoppage.label} (not excepted)"
+    }
   })
 
   labels = (stopped + overtime.map(spell => spell.label)).join(" + ")

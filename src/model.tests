@@ -157,9 +157,9 @@ fn Week.json(self) -> Text {
   text
 }
 
-// Overtime that begins so long after work has started. Its hatches are as a Stop's.
-pub data Spell { hatches: Hatches, after: Short, length: Short }
-pub type Spells = List<Spell> where it.size <= 3
+// It begins so long after work has started. Its hatches are as a Stop's.
+pub data Overtime { hatches: Hatches, after: Short, length: Short }
+pub type OvertimeList = List<Overtime> where it.size <= 3
 
 // The whole ship moves, so long after arrival.
 pub data Shift { after: Short, length: Short }
@@ -177,7 +177,7 @@ pub data Stay {
   laid_up: Days = 0,  // after sailing
   stops: List<Stop>,
   week: Week = Week {},
-  spells: Spells = [],
+  overtime: OvertimeList = [],
   shifts: Shifts = [],
 }
 
@@ -218,8 +218,8 @@ fn Stop.to(self) -> Int { @after.total() + @length.total() }
 
 fn Stop.named(self, hatches: Int) -> List<Int> { wrapped(@hatches, hatches) }
 
-fn Spell.from(self, stay: Stay) -> Int { stay.started.total() + @after.total() }
-fn Spell.to(self, stay: Stay) -> Int { @from(stay) + @length.total() }
+fn Overtime.from(self, stay: Stay) -> Int { stay.started.total() + @after.total() }
+fn Overtime.to(self, stay: Stay) -> Int { @from(stay) + @length.total() }
 
 fn Shift.from(self) -> Int { @after.total() }
 fn Shift.to(self) -> Int { @after.total() + @length.total() }
@@ -244,7 +244,7 @@ fn Stay.completed(self) -> Int {
 
 fn Stay.sailed(self) -> Int {
   ends = @stops.map(stop => stop.to())
-    + @spells.map(spell => spell.to(self))
+    + @overtime.map(spell => spell.to(self))
     + @shifts.map(shift => shift.to())
   max(@completed(), ends.max() else 0) + @lingers.total()
 }
@@ -291,7 +291,7 @@ pub fn Voyage.events_csv(self) -> Text {
       events.push((stop.to(), "{stop.cause.name} ended,{spaced(stop.named(@hatches))}"))
     }
 
-    for spell in stay.spells {
+    for spell in stay.overtime {
       named = spaced(wrapped(spell.hatches, @hatches))
       events.push((spell.from(stay), "overtime began,{named}"))
       events.push((spell.to(stay), "overtime ended,{named}"))
@@ -438,7 +438,7 @@ fn Voyage.new_minute(
   left: Int,
 ) -> (Int, Text) {
   var idle = Set<Int>(), on_overtime = Set<Int>(), names = List<Text>()
-  for spell in stay.spells {
+  for spell in stay.overtime {
     if not stay.week.unless_used or now < spell.from(stay) or now >= spell.to(stay) { continue }
     named = wrapped(spell.hatches, @hatches)
     names.push("overtime{place(named)}")
@@ -524,7 +524,7 @@ pub fn Voyage.on_the_hour(self) -> Voyage {
     early: stay.early.whole(),
     lingers: stay.lingers.whole(),
     stops: stay.stops.map(it => Stop { ..it, after: it.after.whole(), length: it.length.whole() }),
-    spells: stay.spells.map(it => Spell {
+    overtime: stay.overtime.map(it => Overtime {
       ..it,
       after: it.after.whole(),
       length: it.length.whole(),
@@ -638,7 +638,7 @@ pub fn working_voyage(season: Season, first: Harbour, sharing: Sharing) -> Voyag
     }
 
     stay.week.unless_used = is_likely(edit rng)
-    stay.spells = List.filled_by(3, _ => Spell {
+    stay.overtime = List.filled_by(3, _ => Overtime {
       hatches: List.filled_by(rng.below(4), _ => u8(rng.below(12))),
       after: under(37, edit rng),
       length: under(18, edit rng),

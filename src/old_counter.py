@@ -3,7 +3,7 @@ from io import BytesIO
 from zoneinfo import ZoneInfo
 
 import port_time
-from stet import Happening, Line
+from stet import Happening, Line, SpellKind
 
 
 class Counter:
@@ -26,9 +26,9 @@ class Counter:
         match event.happening:
             case Happening.reached(milestone):
                 self.counter.receive(event.at, milestone)
-            case Happening.began(cause):
+            case Happening.began(SpellKind.stoppage(cause)):
                 self.counter.receive(event.at, "began", cause, event.hatches)
-            case Happening.ended(cause):
+            case Happening.ended(SpellKind.stoppage(cause)):
                 self.counter.receive(event.at, "ended", cause, event.hatches)
 
     def lines(self):

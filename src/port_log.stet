@@ -1,6 +1,6 @@
 // Reads the log of port events, and refuses one that leaves it unclear what happened.
 import csv
-import ./counting { Cause, Overtime, Stoppage }
+import ./spells { Spell, SpellKind, includes }
 import ./terms { Port, Terms }
 import ./timesheet { Minute }
 
@@ -20,26 +20,22 @@ table must_follow(milestone: Milestone) -> List<Milestone> {
   :sailed               => [:completed]
 }
 
-pub type Happening =
-  | reached(Milestone)
-  | began(Cause)
-  | ended(Cause)
-  | overtime_began
-  | overtime_ended
+pub type Happening = reached(Milestone) | began(SpellKind) | ended(SpellKind)
 
 pub data Event { at: Minute, happening: Happening, hatches: List<Int> }
 
-pub fn Event.is_overtime(self) -> Bool { @happening is :overtime_began | :overtime_ended }
+pub fn Event.is_overtime(self) -> Bool { @happening is :began(:overtime) | :ended(:overtime) }
 
-pub fn Happening.is_shifting(self) -> Bool { self is :began(:shifting) | :ended(:shifting) }
+pub fn Happening.is_shifting(self) -> Bool {
+  self is :began(:stoppage(:shifting)) | :ended(:stoppage(:shifting))
+}
 
-// What the log says of one call. The stoppages and the overtime are its events, paired up.
+// What the log says of one call. The spells are its events, paired up.
 pub data Visit {
   port: Port,
   events: List<Event> = [],
   times: Map<Milestone, Minute> = Map(),
-  stoppages: List<Stoppage> = [],
-  overtime: List<Overtime> = [],
+  spells: List<Spell> = [],
 }
 
 pub fn Visit.time_of(self, milestone: Milestone) -> Minute {
@@ -70,34 +66,17 @@ spec fn so_far(events: [Event], happening: Happening, hatch: Int, minute: Int) -
   events.count(it => it.happening == happening and it.at <= minute and includes(it.hatches, hatch))
 }
 
-spec fn includes(hatches: [Int], hatch: Int) -> Bool { hatches.size == 0 or hatches.has(hatch) }
-
-spec fn holding(stoppages: [Stoppage], cause: Cause, hatch: Int, minute: Int) -> Int {
-  stoppages.count(
-    it => it.cause == cause and it.from <= minute < it.to and includes(it.hatches, hatch)
-  )
+spec fn going_on(spells: [Spell], kind: SpellKind, hatch: Int, minute: Int) -> Int {
+  spells.count(it => it.kind == kind and it.covers(hatch, minute))
 }
 
-// Says that in each minute, a hatch has as many stoppages as have begun and not ended. So the end
-// of one can't release it from another. Those in `unended` are still to be paired.
+// Says that in each minute, a hatch has as many spells of a kind as have begun and not ended. So
+// the end of one can't release it from another. Those in `unended` are still to be paired.
 spec fn is_paired(visit: Visit, unended: [Event]) -> Bool {
-  every cause: Cause, hatch: Int, minute: Int {
-    holding(visit.stoppages, cause, hatch, minute) + so_far(unended, :began(cause), hatch, minute)
-      == so_far(visit.events, :began(cause), hatch, minute)
-        - so_far(visit.events, :ended(cause), hatch, minute)
-  }
-}
-
-spec fn working(overtime: [Overtime], hatch: Int, minute: Int) -> Int {
-  overtime.count(it => it.from <= minute < it.to and includes(it.hatches, hatch))
-}
-
-// Says the same of overtime.
-spec fn is_overtime_paired(visit: Visit, unended: [Event]) -> Bool {
-  every hatch: Int, minute: Int {
-    working(visit.overtime, hatch, minute) + so_far(unended, :overtime_began, hatch, minute)
-      == so_far(visit.events, :overtime_began, hatch, minute)
-        - so_far(visit.events, :overtime_ended, hatch, minute)
+  every kind: SpellKind, hatch: Int, minute: Int {
+    going_on(visit.spells, kind, hatch, minute) + so_far(unended, :began(kind), hatch, minute)
+      == so_far(visit.events, :began(kind), hatch, minute)
+        - so_far(visit.events, :ended(kind), hatch, minute)
   }
 }
 
@@ -111,21 +90,20 @@ spec fn has_logged_times(visit: Visit) -> Bool {
 
 // Says that each shift holds every hatch.
 spec fn shifts_whole_ship(visit: Visit) -> Bool {
-  every stoppage in visit.stoppages { stoppage.cause != :shifting or stoppage.hatches.size == 0 }
+  every spell in visit.spells {
+    spell.kind != :stoppage(:shifting) or spell.hatches.size == 0
+  }
 }
 
 spec fn is_faithful(visit: Visit, port: Port?, unended: [Event]) -> Bool {
   port == visit.port
     and has_logged_times(visit)
     and is_paired(visit, unended)
-    and is_overtime_paired(visit, unended)
     and shifts_whole_ship(visit)
 }
 
 spec fn have_begun(unended: [Event], now: Int) -> Bool {
-  every event in unended {
-    event.happening is :began(_) | :overtime_began and event.at <= now
-  }
+  every event in unended { event.happening is :began(_) and event.at <= now }
 }
 
 spec fn Reading.is_sound(self, terms: Terms) -> Bool {
@@ -147,7 +125,7 @@ pub fn read(text: Str, terms: Terms) -> List<Visit> {
 
   var rows = open_rows(text), reading = Reading {}
   while rows.next() {
-    // What will hold of the whole log holds after each row, allowing for the unended stoppages.
+    // What will hold of the whole log holds after each row, allowing for the unended spells.
     invariant reading.is_sound(terms)
 
     row = rows.decode<Row>(csv.RecordOptions { trim_cells: true })
@@ -190,7 +168,7 @@ fn Reading.add(edit self, row: Row, terms: Terms) {
   @latest = event.at
 
   has_started = @current is some(call) and call.times.has(:started)
-  if event.happening == :overtime_began and not has_started {
+  if event.happening == :began(:overtime) and not has_started {
     fail Refusal { reason: "'work started' has to come before 'overtime began'" }
   }
 
@@ -208,30 +186,19 @@ fn Reading.add(edit self, row: Row, terms: Terms) {
 
 fn Visit.record(edit self, event: Event, edit unended: List<Event>) {
   proved require has_logged_times(self), is_paired(self, unended), have_begun(unended, event.at)
-  proved require is_overtime_paired(self, unended), shifts_whole_ship(self)
-  proved require event.happening != :ended(:shifting) or event.hatches.size == 0
+  proved require shifts_whole_ship(self)
+  proved require event.happening != :ended(:stoppage(:shifting)) or event.hatches.size == 0
   claim @port == old @port
   claim if succeeds { has_logged_times(self) }
   claim if succeeds { is_paired(self, unended) and have_begun(unended, event.at) }
-  claim if succeeds { is_overtime_paired(self, unended) }
   claim if succeeds { shifts_whole_ship(self) }
 
   match event.happening {
     :reached(milestone) => @reach(milestone, event.at)
-    :began(_) | :overtime_began => unended.push(event)
-    :ended(cause) => {
-      from = take_start(edit unended, :began(cause), event)
-      @stoppages.push(Stoppage {
-        cause,
-        from,
-        to: event.at,
-        hatches: event.hatches,
-        label: event.label(),
-      })
-    }
-    :overtime_ended => {
-      from = take_start(edit unended, :overtime_began, event)
-      @overtime.push(Overtime { from, to: event.at, hatches: event.hatches, label: event.label() })
+    :began(_) => unended.push(event)
+    :ended(kind) => {
+      from = take_start(edit unended, :began(kind), event)
+      @spells.push(Spell { kind, from, to: event.at, hatches: event.hatches, label: event.label() })
     }
   }
 
@@ -264,8 +231,7 @@ fn take_start(edit unended: List<Event>, began: Happening, end: Event) -> Minute
 fn Event.label(self) -> Text {
   name = match @happening {
     :reached(milestone) => milestone.words
-    :began(cause) | :ended(cause) => cause.name
-    :overtime_began | :overtime_ended => "overtime"
+    :began(kind) | :ended(kind) => kind.word()
   }
 
   if @hatches.is_empty() { return name }
@@ -274,7 +240,8 @@ fn Event.label(self) -> Text {
 }
 
 fn parse_event(row: Row, port: Port, hatch_count: Int) -> Event {
-  claim if succeeds and result.happening is :began(:shifting) | :ended(:shifting) {
+  claim if succeeds
+      and result.happening is :began(:stoppage(:shifting)) | :ended(:stoppage(:shifting)) {
     result.hatches.size == 0
   }
 
@@ -304,20 +271,25 @@ fn parse_event(row: Row, port: Port, hatch_count: Int) -> Event {
 }
 
 // Notice periods and Sundays are worked out, and not logged. A local holiday may be logged.
-const logged_causes: List<Cause> = [:rain, :breakdown, :strike, :holiday, :shifting]
+const logged_kinds: List<SpellKind> = [
+  :stoppage(:rain),
+  :stoppage(:breakdown),
+  :stoppage(:strike),
+  :stoppage(:holiday),
+  :stoppage(:shifting),
+  :overtime,
+]
 
 fn parse_happening(words: Str) -> Happening? {
   for milestone in Milestone.all {
     if words == milestone.words { return :reached(milestone) }
   }
 
-  if words == "overtime began" { return :overtime_began }
-  if words == "overtime ended" { return :overtime_ended }
-
-  for cause in logged_causes {
-    if words == "{cause.name} began" { return :began(cause) }
-    if words == "{cause.name} ended" { return :ended(cause) }
+  (name, some(verb)) = words.cut(' ') else return none
+  kind = try logged_kinds.first_where(it => it.word() == name)
+  match verb {
+    "began" => :began(kind)
+    "ended" => :ended(kind)
+    else => none
   }
-
-  none
 }

@@ -1,4 +1,5 @@
 import ./helpers { sample_events, sample_terms }
+import ./spells { Cause }
 
 fn read_edited(was: Str, now: Str) -> List<Visit> {
   read(sample_events.replace(was, now), terms.read(sample_terms))
@@ -11,9 +12,9 @@ fn refusal(was: Str, now: Str) -> Text {
 
 test "each end is paired with its own beginning, however its hatches are written" {
   [volos, ravenna] = read_edited("ended,2 3", "ended, 3 2 3") else panic("there are two ports")
-  expect volos.stoppages.map(it => "{it.label} {it.to - it.from}")
+  expect volos.spells.map(it => "{it.label} {it.to - it.from}")
     == ["rain 120", "breakdown at hatches 2 3 600", "rain 480"]
-  expect ravenna.stoppages.map(it => "{it.label} {it.to - it.from}")
+  expect ravenna.spells.map(it => "{it.label} {it.to - it.from}")
     == ["rain 240", "breakdown at hatch 4 420"]
 
   // Italy is an hour behind Greece.
@@ -22,7 +23,7 @@ test "each end is paired with its own beginning, however its hatches are written
 
 test "two stoppages that are alike each need their own end" {
   alike = sample_events.replace("breakdown", "rain").replace(",2 3", ",")
-  stoppages = read(alike, terms.read(sample_terms))[0].stoppages
+  stoppages = read(alike, terms.read(sample_terms))[0].spells
   expect stoppages.map(it => it.to - it.from) == [120, 600, 480]
 }
 
@@ -33,8 +34,8 @@ test "rain, a breakdown, a strike and a local holiday can each be logged" {
     ("strike", Cause.strike),
     ("holiday", Cause.holiday),
   )
-  stoppage = read_edited("breakdown", word)[1].stoppages[1]
-  expect stoppage.cause == cause and stoppage.label == "{word} at hatch 4"
+  stoppage = read_edited("breakdown", word)[1].spells[1]
+  expect stoppage.kind == :stoppage(cause) and stoppage.label == "{word} at hatch 4"
   expect stoppage.hatches == [4] and stoppage.to - stoppage.from == 420
 }
 
@@ -101,9 +102,10 @@ test "spaces around the cells are ignored" {
 
 test "overtime is paired as stoppages are, and isn't one of them" {
   [volos, ravenna] = read_edited("breakdown", "overtime") else panic("there are two ports")
-  expect (volos.overtime + ravenna.overtime).map(it => "{it.label} {it.to - it.from}")
+  overtime = (volos.spells + ravenna.spells).filter(it => it.kind == :overtime)
+  expect overtime.map(it => "{it.label} {it.to - it.from}")
     == ["overtime at hatches 2 3 600", "overtime at hatch 4 420"]
-  expect volos.stoppages.map(it => it.label) == ["rain", "rain"]
+  expect volos.spells.filter(it => it.kind is :stoppage(_)).map(it => it.label) == ["rain", "rain"]
 }
 
 test "overtime without both of its ends is refused" {
@@ -136,7 +138,7 @@ test "the ship may shift at any time in port, any number of times" {
   event = each("arrived", "notice tendered", "work started", "rain began", "cargo completed")
   (began, ended) = ("shifting began,", "shifting ended,")
   (was, now) = row_and(event, [began, ended, began, began, ended, ended])
-  shifts = read_edited(was, now)[0].stoppages.filter(it => it.cause == :shifting)
+  shifts = read_edited(was, now)[0].spells.filter(it => it.kind == :stoppage(:shifting))
   expect shifts.map(it => it.label) == ["shifting", "shifting", "shifting"]
 }
 

@@ -39,9 +39,9 @@ pub fn count(visits: [Visit], terms: Terms) -> List<Timesheet> {
 
   // The old counter never knew of overtime or shifting, and isn't told.
   claim before OldCounter.receive(_, event) {
-    event.happening is :reached(_) | :began(_) | :ended(_)
-      and event.happening != :began(:shifting)
-      and event.happening != :ended(:shifting)
+    event.happening is :reached(_) | :began(:stoppage(_)) | :ended(:stoppage(_))
+      and event.happening != :began(:stoppage(:shifting))
+      and event.happening != :ended(:stoppage(:shifting))
   }
 
   claim before OldCounter.open(_, rules, _, _) {

@@ -1,7 +1,8 @@
 // The contract's terms, as they're supplied in JSON.
 import json { Json }
-import ./counting { Cause, HatchCount, Rules }
+import ./counting { HatchCount, Rules }
 import ./port_clock { PortClock }
+import ./spells { Cause }
 import ./timesheet { Minute }
 import ./voyage { Sharing }
 import ./working_week { Hours, OfficeHours, ShortWeekend }

@@ -70,7 +70,7 @@ const two_hatches = Rules { hatches: 2, exceptions: [], exceptions_on_demurrage:
 // Returns the minutes of demurrage at ports that are each allowed 100, and take these times.
 fn demurrage_after(minutes: [Minute], sharing: Sharing) -> List<Int> {
   legs = minutes.map(taken => Leg {
-    call: Call { arrived: 0, completed: taken, sailed: taken, stoppages: [] },
+    call: Call { arrived: 0, completed: taken, sailed: taken, spells: [] },
     allowed: 100,
   })
 
