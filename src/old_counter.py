@@ -30,6 +30,8 @@ class Counter:
                 self.counter.receive(event.at, "began", cause, event.hatches)
             case Happening.ended(SpellKind.stoppage(cause)):
                 self.counter.receive(event.at, "ended", cause, event.hatches)
+            case _:  # is_told_of in old_counter.stet holds back the rest, and that file says why
+                raise ValueError("the old counter doesn't know of this event")
 
     def lines(self):
         rows = self.counter.statements[-1]

@@ -1,10 +1,8 @@
-// What the command does when the old counter fails, crashes or says something wild.
+// What happens when the old counter fails, crashes or says something wild.
 import sim
 import server/scenarios { run_command }
 import ./helpers { sample_events, sample_terms }
 import ./main { amount, failure, sample_report, with_sample }
-import ./port_log
-import ./terms
 import ./timesheet { Pace }
 
 test "if the old counter fails, no statement is printed and the exit code is 4" with scenarios {
@@ -88,4 +86,13 @@ test "nothing that the old counter says changes the new statement" (
     expect printed.contains("made up") and new_statement(printed) == new_statement(sample_report)
     expect amount(printed, "New counter's bill") == "28,800.00"
   })
+}
+
+test "the Python side refuses overtime, and doesn't pass over it" {
+  contract = terms.read(sample_terms)
+  var counter = Counter.open(ports(contract), rules(contract), contract.sharing, true)
+  overtime = Event { at: 0, happening: each(:began(:overtime), :ended(:overtime)), hatches: [] }
+  expect counter.receive(overtime) fails glue.LibraryError {
+    message: "ValueError: the old counter doesn't know of this event",
+  }
 }

@@ -24,12 +24,6 @@ pub type Happening = reached(Milestone) | began(SpellKind) | ended(SpellKind)
 
 pub data Event { at: Minute, happening: Happening, hatches: List<Int> }
 
-pub fn Event.is_overtime(self) -> Bool { @happening is :began(:overtime) | :ended(:overtime) }
-
-pub fn Happening.is_shifting(self) -> Bool {
-  self is :began(:stoppage(:shifting)) | :ended(:stoppage(:shifting))
-}
-
 // What the log says of one call. The spells are its events, paired up.
 pub data Visit {
   port: Port,
@@ -248,7 +242,8 @@ fn parse_event(row: Row, port: Port, hatch_count: Int) -> Event {
   at = port.time_zone.parse(row.time) catch e { fail Refusal { reason: e.message } }
   happening = parse_happening(row.event)
     else fail Refusal { reason: "'{row.event}' isn't an event" }
-  if happening.is_shifting() and not row.hatches.is_blank() {
+  is_shift = happening is :began(:stoppage(:shifting)) | :ended(:stoppage(:shifting))
+  if is_shift and not row.hatches.is_blank() {
     fail Refusal { reason: "shifting can't name hatches, since the whole ship moves" }
   }
 

@@ -1,8 +1,7 @@
 // Runs the old counter on a voyage. Nothing is proved of Python, so its statements are checked
 // here.
 import tasks
-import ./counting { Rules }
-import ./old_counter { Counter, OldCounter, OldPort }
+import ./old_counter { Counter, OldCounter }
 import ./port_log { Visit }
 import ./terms { Terms }
 import ./timesheet { Line, Minute, Timesheet }
@@ -37,7 +36,7 @@ pub fn count(visits: [Visit], terms: Terms) -> List<Timesheet> {
     fails
   }
 
-  // The old counter never knew of overtime or shifting, and isn't told.
+  // The old counter is never told of overtime or shifting.
   claim before OldCounter.receive(_, event) {
     event.happening is :reached(_) | :began(:stoppage(_)) | :ended(:stoppage(_))
       and event.happening != :began(:stoppage(:shifting))
@@ -53,24 +52,12 @@ pub fn count(visits: [Visit], terms: Terms) -> List<Timesheet> {
 }
 
 fn replay(visits: [Visit], terms: Terms) -> List<Timesheet> {
-  ports = terms.ports.map(port => OldPort {
-    country: port.country,
-    tzif: port.time_zone.tzif(),
-    allowance: port.allowance.minutes,
-    notice_period: port.notice_period.minutes,
-  })
-
-  rules = Rules {
-    hatches: terms.hatches,
-    exceptions: terms.exceptions.filter(it => it != :shifting),
-    exceptions_on_demurrage: terms.exceptions_on_demurrage.filter(it => it != :shifting),
-  }
-
+  (ports, rules) = (old_counter.ports(terms), old_counter.rules(terms))
   var counter = Counter.open(ports, rules, terms.sharing, terms.work_ends_notice)
   var sheets = List<Timesheet>()
   for visit in visits {
     for event in visit.events {
-      if not event.is_overtime() and not event.happening.is_shifting() { counter.receive(event) }
+      if old_counter.is_told_of(event) { counter.receive(event) }
     }
 
     sheet = checked(counter.lines(), visit.time_of(:arrived), visit.time_of(:sailed))
