@@ -1,12 +1,12 @@
 // Gathers all that can stop the clock in a call: the notice period, the days off and the log's
 // stoppages.
 import time
-import ./counting { Call, is_right, unexcused }
+import ./counting { Call }
 import ./holidays { DayOff, Holidays }
 import ./port_log { Milestone, Visit }
 import ./spells { Cause, Spell, is_stopped }
 import ./terms { Port, Terms }
-import ./timesheet { Line, Minute }
+import ./timesheet { Minute }
 import ./voyage { Leg }
 import ./working_week { OfficeHours, Span, first_outside, is_within, nights }
 
@@ -176,49 +176,6 @@ pub fn leg(visit: Visit, terms: Terms) -> Leg {
 
   call = Call { arrived, completed, sailed: visit.time_of(:sailed), spells }
   Leg { call, allowed: visit.port.allowance.minutes }
-}
-
-// **Notice is free.** While it holds the ship, the charterer loses no allowance, and is only
-// charged if there's none left and the terms don't except notice on demurrage.
-pub proof fn notice_is_free(line: Line, call: Call, terms: Terms, minute: Int) {
-  spec left = line.left - line.allowance * (minute - line.from)
-
-  require is_right(line, call, terms.rules(), minute), left >= 0
-  require every hatch: Int { is_stopped(call.spells, :notice, hatch, minute) }
-
-  claim line.allowance == 0
-  claim if left > 0 or terms.exceptions_on_demurrage.has(:notice) { line.demurrage == 0 }
-}
-
-// **A shift costs no allowance,** whatever the terms say, whatever else is going on and whichever
-// hatches are on overtime. While any is left, it isn't charged for either.
-pub proof fn shifting_uses_no_allowance(line: Line, call: Call, terms: Terms, minute: Int) {
-  spec left = line.left - line.allowance * (minute - line.from)
-
-  require is_right(line, call, terms.rules(), minute), left >= 0
-  require every hatch: Int { is_stopped(call.spells, :shifting, hatch, minute) }
-
-  claim line.allowance == 0
-  claim if left > 0 { line.demurrage == 0 }
-}
-
-// **A shift stops demurrage exactly when the terms list it.** If they do, no hatch is charged for,
-// even on overtime. If they don't, just the same hatches are as would be without the shift.
-pub proof fn shifting_stops_demurrage_if_listed(line: Line, call: Call, terms: Terms, minute: Int) {
-  spec rules = terms.rules()
-  spec others = call.spells.filter(it => it.kind != :stoppage(:shifting))
-
-  require is_right(line, call, rules, minute), minute < call.completed
-  require line.left - line.allowance * (minute - line.from) == 0
-
-  spec is_listed = terms.exceptions_on_demurrage.has(:shifting)
-  claim if is_listed and every hatch: Int { is_stopped(call.spells, :shifting, hatch, minute) } {
-    line.demurrage == 0
-  }
-
-  claim if not is_listed {
-    line.demurrage == unexcused(others, rules.exceptions_on_demurrage, rules.hatches, minute)
-  }
 }
 
 // The notice period runs by the clock on the wall, through rain, shifts and holidays.

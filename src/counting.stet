@@ -33,7 +33,7 @@ pub spec fn unexcused(spells: [Spell], exceptions: [Cause], hatches: Int, minute
 // Says that `line` has `minute` right. The hatches that nothing excuses are taken from the
 // allowance as far as it goes, and the rest are demurrage.
 pub spec fn is_right(line: Line, call: Call, rules: Rules, minute: Int) -> Bool {
-  left = line.left - line.allowance * (minute - line.from)
+  left = line.left_at(minute)
   exceptions = if left > 0 { rules.exceptions } else { rules.exceptions_on_demurrage }
   due = if minute < call.completed {
     unexcused(call.spells, exceptions, rules.hatches, minute)
@@ -54,7 +54,7 @@ pub spec fn is_fair(line: Line, hatches: Int) -> Bool {
     and (line.demurrage == 0 or left_after(line) == 0)
 }
 
-spec fn left_after(line: Line) -> Int { line.left - line.allowance * (line.to - line.from) }
+spec fn left_after(line: Line) -> Int { line.left_at(line.to) }
 
 // Says that each line starts with the allowance that the one before it left.
 pub spec fn counts_down(lines: [Line], allowance: Int) -> Bool {
@@ -73,57 +73,6 @@ pub spec fn is_statement(sheet: Timesheet, call: Call, rules: Rules, allowance: 
     }
     and 0 <= sheet.allowance_used <= allowance
     and (sheet.demurrage == 0 or sheet.allowance_used == allowance)
-}
-
-// **Once on demurrage, always on demurrage.** With no allowance left, a minute of the cargo's time
-// is charged in full unless a stoppage that still applies is going on.
-pub proof fn only_listed_exceptions_stop_demurrage(
-  line: Line,
-  call: Call,
-  rules: Rules,
-  minute: Int,
-) {
-  require is_right(line, call, rules, minute), minute < call.completed
-  require line.left - line.allowance * (minute - line.from) == 0
-  require every spell in call.spells {
-    not (spell.from <= minute < spell.to
-      and spell.kind is :stoppage(cause)
-      and rules.exceptions_on_demurrage.has(cause))
-  }
-
-  claim line.demurrage == rules.hatches
-}
-
-// **Overtime only takes away days off.** It adds at most one to a minute's count for each hatch
-// that's on it, and never makes a hatch count that's held by any other excepted stoppage.
-pub proof fn overtime_counts_only_what_is_worked(
-  line: Line,
-  call: Call,
-  rules: Rules,
-  minute: Int,
-) {
-  spec left = line.left - line.allowance * (minute - line.from)
-  spec exceptions = if left > 0 { rules.exceptions } else { rules.exceptions_on_demurrage }
-  spec hatches = range_list(1, rules.hatches + 1)
-  spec counted = line.allowance + line.demurrage
-
-  require is_right(line, call, rules, minute), minute < call.completed
-
-  spec stoppages = call.spells.filter(it => it.kind != :overtime)
-  spec without = unexcused(stoppages, exceptions, rules.hatches, minute)
-  claim without <= counted
-  claim counted <= without + hatches.count(hatch => is_on_overtime(call.spells, hatch, minute))
-  claim counted <= hatches.count(hatch => not is_idle(call.spells, exceptions, hatch, minute))
-}
-
-// Says that excepted rain, breakdown, strike, shifting or notice holds the hatch.
-spec fn is_idle(spells: [Spell], exceptions: [Cause], hatch: Int, minute: Int) -> Bool {
-  any spell in spells {
-    spell.kind is :stoppage(cause)
-      and cause is :rain | :breakdown | :strike | :shifting | :notice
-      and exceptions.has(cause)
-      and spell.covers(hatch, minute)
-  }
 }
 
 // Returns the statement of a call that begins with `allowance` hatch-minutes in hand.

@@ -26,6 +26,9 @@ pub fn Line.minutes(self) -> Int { @to - @from }
 
 pub fn Line.left_after(self) -> Int { @left - @allowance * @minutes() }
 
+// The allowance that's left when this minute begins.
+pub spec fn Line.left_at(self, minute: Int) -> Int { @left - @allowance * (minute - @from) }
+
 pub spec fn Line.covers(self, minute: Int) -> Bool { @from <= minute < @to }
 
 pub type Timesheet {
