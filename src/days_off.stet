@@ -1,0 +1,121 @@
+// Works out a call's days off: the calendar's holidays, and the Sundays or weekends.
+import time
+import ./holidays { DayOff, Holidays }
+import ./port_log { Visit }
+import ./spells { Cause, Spell }
+import ./terms { Port }
+import ./timesheet { Minute }
+import ./working_week { is_within }
+
+spec fn is_holiday(days: [DayOff], port: Port, minute: Int) -> Bool {
+  any day in days {
+    day.holiday is not none
+      and if port.holiday_hours is some(hours) {
+        port.time_zone.reaches(day.date, hours.from - 24 * 60) <= minute
+          and minute < port.time_zone.reaches(day.date, hours.to + 24 * 60)
+      } else {
+        port.time_zone.day(day.date).0 <= minute < port.time_zone.day(day.date).1
+      }
+  }
+}
+
+spec fn is_sunday(days: [DayOff], port: Port, minute: Int) -> Bool {
+  any day in days {
+    day.is_sunday and port.time_zone.day(day.date).0 <= minute < port.time_zone.day(day.date).1
+  }
+}
+
+// Says that `minute` is off for `cause` by the port's own clock, given the calendar's days. At a
+// port with a weekend, `:sunday` means the weekend and nothing else.
+pub spec fn is_day_off(days: [DayOff], visit: Visit, cause: Cause, minute: Int) -> Bool {
+  port = visit.port
+  match cause {
+    :holiday => is_holiday(days, port, minute)
+    :sunday => if port.weekend is some(weekend) {
+      spans = weekend.between(port.time_zone, visit.time_of(:arrived), visit.time_of(:completed))
+      is_within(spans, minute)
+    } else {
+      is_sunday(days, port, minute)
+    }
+    else => false
+  }
+}
+
+// Says that these are the local dates from `from` to `to`. With holiday hours they go on, until a
+// holiday on the day before would be over by `from`, and one on the day after wouldn't have begun.
+pub spec fn are_dates_of(
+  port: Port,
+  from: Minute,
+  to: Minute,
+  first: time.Date,
+  last: time.Date,
+) -> Bool {
+  clock = port.time_zone
+  if port.holiday_hours is some(hours) {
+    first.day_number() <= clock.date(from).day_number()
+      and last.day_number() >= clock.date(to).day_number()
+      and (if first.plus_days(-1) is some(date) { hours.around(clock, date).1 <= from })
+      and (if last.plus_days(1) is some(date) { hours.around(clock, date).0 >= to })
+  } else {
+    first == clock.date(from) and last == clock.date(to)
+  }
+}
+
+// Returns the holidays by date, and then the Sundays or weekends, which is their order in a remark.
+pub fn stoppages(visit: Visit) -> List<Spell> {
+  claim if succeeds {
+    every spell in result { spell.kind is :stoppage(:holiday | :sunday) }
+  }
+
+  port = visit.port
+  (arrived, completed) = (visit.time_of(:arrived), visit.time_of(:completed))
+  (first, last) = calendar_dates(port, arrived, completed)
+  listed = Holidays.days_off(port.country, first, last)
+  weekly = if port.weekend is some(weekend) {
+    weekend.between(port.time_zone, arrived, completed).map(span => Spell {
+      kind: :stoppage(:sunday),
+      from: span.from,
+      to: span.to,
+      label: "weekend",
+    })
+  } else {
+    sundays(listed, port)
+  }
+
+  holidays(listed, port) + weekly
+}
+
+// Returns the first and the last date on which a day off could bear on this time. It takes in no
+// more than that, since the calendar refuses a date that it doesn't cover.
+fn calendar_dates(port: Port, from: Minute, to: Minute) -> (time.Date, time.Date) {
+  claim are_dates_of(port, from, to, result.0, result.1)
+
+  clock = port.time_zone
+  var first = clock.date(from), last = clock.date(to)
+  if port.holiday_hours is some(hours) {
+    while first.plus_days(-1) is some(date) and hours.around(clock, date).1 > from { first = date }
+    while last.plus_days(1) is some(date) and hours.around(clock, date).0 < to { last = date }
+  }
+
+  (first, last)
+}
+
+fn holidays(listed: [DayOff], port: Port) -> List<Spell> {
+  listed.filter_map(day => {
+    label = try day.holiday
+    if port.holiday_hours is some(hours) {
+      (from, to) = hours.around(port.time_zone, day.date)
+      Spell { kind: :stoppage(:holiday), from: Minute(from), to: Minute(to), label }
+    } else {
+      (from, to) = port.time_zone.day(day.date)
+      Spell { kind: :stoppage(:holiday), from, to, label }
+    }
+  })
+}
+
+fn sundays(listed: [DayOff], port: Port) -> List<Spell> {
+  listed.filter(day => day.is_sunday).map(day => {
+    (from, to) = port.time_zone.day(day.date)
+    Spell { kind: :stoppage(:sunday), from, to, label: "Sunday" }
+  })
+}
