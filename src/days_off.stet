@@ -11,17 +11,17 @@ spec fn is_holiday(days: [DayOff], port: Port, minute: Int) -> Bool {
   any day in days {
     day.holiday is not none
       and if port.holiday_hours is some(hours) {
-        port.time_zone.reaches(day.date, hours.from - 24 * 60) <= minute
-          and minute < port.time_zone.reaches(day.date, hours.to + 24 * 60)
+        port.clock.reaches(day.date, hours.from - 24 * 60) <= minute
+          and minute < port.clock.reaches(day.date, hours.to + 24 * 60)
       } else {
-        port.time_zone.day(day.date).0 <= minute < port.time_zone.day(day.date).1
+        port.clock.day(day.date).0 <= minute < port.clock.day(day.date).1
       }
   }
 }
 
 spec fn is_sunday(days: [DayOff], port: Port, minute: Int) -> Bool {
   any day in days {
-    day.is_sunday and port.time_zone.day(day.date).0 <= minute < port.time_zone.day(day.date).1
+    day.is_sunday and port.clock.day(day.date).0 <= minute < port.clock.day(day.date).1
   }
 }
 
@@ -32,7 +32,7 @@ pub spec fn is_day_off(days: [DayOff], visit: Visit, cause: Cause, minute: Int) 
   match cause {
     :holiday => is_holiday(days, port, minute)
     :sunday => if port.weekend is some(weekend) {
-      spans = weekend.between(port.time_zone, visit.time_of(:arrived), visit.time_of(:completed))
+      spans = weekend.between(port.clock, visit.time_of(:arrived), visit.time_of(:completed))
       is_within(spans, minute)
     } else {
       is_sunday(days, port, minute)
@@ -50,7 +50,7 @@ pub spec fn are_dates_of(
   first: time.Date,
   last: time.Date,
 ) -> Bool {
-  clock = port.time_zone
+  clock = port.clock
   if port.holiday_hours is some(hours) {
     first.day_number() <= clock.date(from).day_number()
       and last.day_number() >= clock.date(to).day_number()
@@ -72,7 +72,7 @@ pub fn stoppages(visit: Visit) -> List<Spell> {
   (first, last) = calendar_dates(port, arrived, completed)
   listed = Holidays.days_off(port.country, first, last)
   weekly = if port.weekend is some(weekend) {
-    weekend.between(port.time_zone, arrived, completed).map(span => Spell {
+    weekend.between(port.clock, arrived, completed).map(span => Spell {
       kind: :stoppage(:sunday),
       from: span.from,
       to: span.to,
@@ -90,7 +90,7 @@ pub fn stoppages(visit: Visit) -> List<Spell> {
 fn calendar_dates(port: Port, from: Minute, to: Minute) -> (time.Date, time.Date) {
   claim are_dates_of(port, from, to, result.0, result.1)
 
-  clock = port.time_zone
+  clock = port.clock
   var first = clock.date(from), last = clock.date(to)
   if port.holiday_hours is some(hours) {
     while first.plus_days(-1) is some(date) and hours.around(clock, date).1 > from { first = date }
@@ -104,10 +104,10 @@ fn holidays(listed: [DayOff], port: Port) -> List<Spell> {
   listed.filter_map(day => {
     label = try day.holiday
     if port.holiday_hours is some(hours) {
-      (from, to) = hours.around(port.time_zone, day.date)
+      (from, to) = hours.around(port.clock, day.date)
       Spell { kind: :stoppage(:holiday), from: Minute(from), to: Minute(to), label }
     } else {
-      (from, to) = port.time_zone.day(day.date)
+      (from, to) = port.clock.day(day.date)
       Spell { kind: :stoppage(:holiday), from, to, label }
     }
   })
@@ -115,7 +115,7 @@ fn holidays(listed: [DayOff], port: Port) -> List<Spell> {
 
 fn sundays(listed: [DayOff], port: Port) -> List<Spell> {
   listed.filter(day => day.is_sunday).map(day => {
-    (from, to) = port.time_zone.day(day.date)
+    (from, to) = port.clock.day(day.date)
     Spell { kind: :stoppage(:sunday), from, to, label: "Sunday" }
   })
 }

@@ -12,7 +12,7 @@ spec fn has_reached(visit: Visit, milestone: Milestone, minute: Int) -> Bool {
 // Says that `minute` is outside the office's nights, and outside each day off among the spells.
 spec fn is_open(office: OfficeHours, visit: Visit, spells: [Spell], minute: Int) -> Bool {
   (tendered, completed) = (visit.time_of(:tendered), visit.time_of(:completed))
-  not is_within(nights(office, visit.port.time_zone, tendered, completed), minute)
+  not is_within(nights(office, visit.port.clock, tendered, completed), minute)
     and every spell in spells {
       not (spell.kind is :stoppage(:holiday | :sunday) and spell.from <= minute < spell.to)
     }
@@ -51,7 +51,7 @@ pub fn takes_effect(visit: Visit, spells: [Spell]) -> Minute {
 
   tendered = visit.time_of(:tendered)
   office = visit.port.office_hours else return tendered
-  shut = nights(office, visit.port.time_zone, tendered, visit.time_of(:completed))
+  shut = nights(office, visit.port.clock, tendered, visit.time_of(:completed))
     + spells.filter(it => it.is_day_off()).map(it => Span { from: it.from, to: it.to })
   effective = first_outside(shut, tendered)
   prove is_open(office, visit, spells, effective)

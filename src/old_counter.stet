@@ -41,7 +41,7 @@ pub data OldPort { country: Text, tzif: List<u8>, allowance: Int, notice_period:
 pub fn ports(terms: Terms) -> List<OldPort> {
   terms.ports.map(port => OldPort {
     country: port.country,
-    tzif: port.time_zone.tzif(),
+    tzif: port.clock.tzif(),
     allowance: port.allowance.minutes,
     notice_period: port.notice_period.minutes,
   })

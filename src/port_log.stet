@@ -172,7 +172,7 @@ fn Reading.add(edit self, row: Row, terms: Terms) {
   if event.happening != :reached(:sailed) {
     @current = visit
   } else if @unended.first() is some(start) {
-    fail Refusal { reason: "the {start.label()} of {port.time_zone.show(start.at)} hasn't ended" }
+    fail Refusal { reason: "the {start.label()} of {port.clock.show(start.at)} hasn't ended" }
   } else {
     @visits.push(visit)
   }
@@ -239,7 +239,7 @@ fn parse_event(row: Row, port: Port, hatch_count: Int) -> Event {
     result.hatches.size == 0
   }
 
-  at = port.time_zone.parse(row.time) catch e { fail Refusal { reason: e.message } }
+  at = port.clock.parse(row.time) catch e { fail Refusal { reason: e.message } }
   happening = parse_happening(row.event)
     else fail Refusal { reason: "'{row.event}' isn't an event" }
   is_shift = happening is :began(:stoppage(:shifting)) | :ended(:stoppage(:shifting))

@@ -3,17 +3,17 @@ import ./terms { Money, Terms }
 import ./timesheet { Timesheet }
 
 // The hatch-minutes that a day's rate pays for.
-pub spec fn day(terms: Terms) -> Int { 1440 * terms.hatches }
+pub spec fn hatch_minutes_per_day(terms: Terms) -> Int { 1440 * terms.hatches }
 
 // The contract's price of this time, in cents.
 pub spec fn cents(hatch_minutes: Int, terms: Terms) -> Int {
   opaque
 
-  claim 2 * (result * day(terms) - terms.demurrage_per_day.units * hatch_minutes).abs()
-    <= day(terms)
+  spec per_day = hatch_minutes_per_day(terms)
+  claim 2 * (result * per_day - terms.demurrage_per_day.units * hatch_minutes).abs() <= per_day
 
   share = terms.demurrage_per_day.units * hatch_minutes
-  nearest = (2 * share.abs() + day(terms)) / (2 * day(terms))
+  nearest = (2 * share.abs() + hatch_minutes_per_day(terms)) / (2 * hatch_minutes_per_day(terms))
   if share < 0 { -nearest } else { nearest }
 }
 

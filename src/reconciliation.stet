@@ -1,6 +1,6 @@
 // Explains the difference between the two counters' bills by the costs of their disagreements.
 import ./comparison { Disagreement, are_disagreements, compare, extra_demurrage }
-import ./pricing { bill, billed, cents, day, price }
+import ./pricing { bill, billed, cents, hatch_minutes_per_day, price }
 import ./terms { Money, Terms }
 import ./timesheet { Timesheet }
 
@@ -14,7 +14,8 @@ pub data Reconciliation {
 
 // Says that this time doesn't come to a whole number of cents.
 spec fn is_rounded(hatch_minutes: Int, terms: Terms) -> Bool {
-  cents(hatch_minutes, terms) * day(terms) != terms.demurrage_per_day.units * hatch_minutes
+  cents(hatch_minutes, terms) * hatch_minutes_per_day(terms)
+    != terms.demurrage_per_day.units * hatch_minutes
 }
 
 spec fn extra(it: Disagreement) -> Int {
@@ -97,8 +98,9 @@ proof fn port_rounding_is_small(
 
 proof fn costs_are_nearly_exact(found: [Disagreement], terms: Terms) {
   spec exact = terms.demurrage_per_day.units * extra_demurrage(found)
-  claim 2 * (cost_in_cents(found, terms) * day(terms) - exact).abs()
-    <= day(terms) * rounded_costs(found, terms)
+  spec per_day = hatch_minutes_per_day(terms)
+  claim 2 * (cost_in_cents(found, terms) * per_day - exact).abs()
+    <= per_day * rounded_costs(found, terms)
 
   if found.size > 0 { costs_are_nearly_exact(found[..found.size - 1], terms) }
 }

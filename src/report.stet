@@ -20,7 +20,7 @@ pub fn statement(title: Str, terms: Terms, visits: [Visit], sheets: [Timesheet])
   var text = "\n{title}\n"
   for at, visit in visits {
     sheet = sheets[at]
-    clock = visit.port.time_zone
+    clock = visit.port.clock
     var rows: List<List<Text>> = [["From", "To", "Allowance", "Left", "Demurrage", "Remarks"]]
     for line in sheet.lines {
       rows.push([
@@ -70,7 +70,7 @@ pub fn disagreements(
       if found.is_empty() {
         "The counters agree.\n"
       } else {
-        priced(found, visit.port.time_zone, terms)
+        priced(found, visit.port.clock, terms)
       }
     )
   }
@@ -111,8 +111,8 @@ fn account(line: Line) -> Text {
 
 fn port_heading(visit: Visit) -> Text {
   port = visit.port
-  arrived = port.time_zone.date(visit.time_of(:arrived))
-  "{plain(port.name)}, arrived {arrived}, allowed {port.allowance} ({port.time_zone} time)"
+  arrived = port.clock.date(visit.time_of(:arrived))
+  "{plain(port.name)}, arrived {arrived}, allowed {port.allowance} ({port.clock} time)"
 }
 
 // Shows hatch-minutes as the whole ship's time, to the nearest second.

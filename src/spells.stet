@@ -1,6 +1,8 @@
 // What can be going on in a call: a stoppage or overtime, for some time, at some hatches.
 import ./timesheet { Minute }
 
+// These are the words that the terms use. `sunday` is the weekly day off, so at a port that has a
+// `weekend` it means that weekend, and not Sunday.
 pub type Cause = notice | holiday | sunday | rain | breakdown | strike | shifting
 
 // Overtime is work that no day off interrupts.

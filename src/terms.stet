@@ -32,7 +32,7 @@ pub Period is Shown, FromText {
 pub data Port {
   name: Text,
   country: Text,  // chooses the holiday calendar
-  time_zone: PortClock,
+  clock: PortClock,
   allowance: Period,
   notice_period: Period,
   weekend: ShortWeekend? = none,      // takes Sunday's place
@@ -41,7 +41,10 @@ pub data Port {
   unless_used: Bool = false,          // whether overtime counts on a day off
 }
 
-pub Port is Json { null_is_none = false }
+pub Port is Json {
+  null_is_none = false
+  clock as "time_zone"
+}
 
 // Only a port's working week may be left out, since any other term that was forgotten would change
 // the bill unnoticed.
@@ -80,7 +83,7 @@ pub WrongCountry is Shown {
 pub fn read(source: [u8]) -> Terms {
   terms = json.decode_strict<Terms>(source)
   for port in terms.ports {
-    time_zone = port.time_zone.text()
+    time_zone = port.clock.text()
     if country_of(time_zone) is some(expected) and port.country != expected {
       fail WrongCountry { port: port.name, time_zone, expected }
     }

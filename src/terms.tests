@@ -9,7 +9,7 @@ fn refusal(was: Str, now: Str) -> Text {
 test "the sample's terms are read" {
   terms = read(sample_terms)
   expect terms.demurrage_per_day == 18_000 and terms.sharing == :carry_forward
-  expect terms.ports.map(port => "{port.time_zone} {port.allowance.minutes}")
+  expect terms.ports.map(port => "{port.clock} {port.allowance.minutes}")
     == ["Europe/Athens 2880", "Europe/Rome 1440"]
   expect terms.rules().exceptions == [:holiday, :sunday, :rain, :breakdown, :notice, :shifting]
 }

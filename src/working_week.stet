@@ -3,15 +3,15 @@ import time
 import ./port_clock { PortClock }
 import ./timesheet { Minute }
 
-const day = 24 * 60
-const week = 7 * day
+const minutes_per_day = 24 * 60
+const minutes_per_week = 7 * minutes_per_day
 const day_names: [Str] = ["Mon", "Tue", "Wed", "Thu", "Fri", "Sat", "Sun"]
 
 // Minutes on the port's clock since midnight. 24:00 is the end of the day.
-pub type TimeOfDay = Int where 0 <= it <= day
+pub type TimeOfDay = Int where 0 <= it <= minutes_per_day
 
 // Minutes on the port's clock since Monday began.
-pub type TimeOfWeek = Int where 0 <= it < week
+pub type TimeOfWeek = Int where 0 <= it < minutes_per_week
 
 // The minutes from `from` up to `to`.
 pub data Span { from: Minute, to: Minute }
@@ -57,14 +57,14 @@ pub Weekend is Shown, FromText {
 }
 
 // As it's written, whatever the clocks do in it.
-pub fn Weekend.minutes(self) -> Int { (@to - @from).floor_mod(week) }
+pub fn Weekend.minutes(self) -> Int { (@to - @from).floor_mod(minutes_per_week) }
 
 // A longer one is most likely the working week, or a weekend that's written backwards.
 pub type ShortWeekend = Weekend where it.minutes() < 96 * 60, "must be shorter than 96 hours"
 
 // Returns the weekends between `first` and `last`, in order.
 pub fn Weekend.between(self, clock: PortClock, first: Minute, last: Minute) -> List<Span> {
-  repeated(clock, @from, @from + @minutes(), week, first, last)
+  repeated(clock, @from, @from + @minutes(), minutes_per_week, first, last)
 }
 
 // Two times of day, in either order.
@@ -83,14 +83,14 @@ pub Hours is Shown, FromText {
 
 // Returns when the first time comes on the day before `date`, and the second on the day after.
 pub fn Hours.around(self, clock: PortClock, date: time.Date) -> (Int, Int) {
-  (clock.reaches(date, @from - day), clock.reaches(date, @to + day))
+  (clock.reaches(date, @from - minutes_per_day), clock.reaches(date, @to + minutes_per_day))
 }
 
 pub type OfficeHours = Hours where it.from < it.to, "must open before they close"
 
 // Returns the times from closing until the next day's opening, between `first` and `last`.
 pub fn nights(office: OfficeHours, clock: PortClock, first: Minute, last: Minute) -> List<Span> {
-  repeated(clock, office.to, office.from + day, day, first, last)
+  repeated(clock, office.to, office.from + minutes_per_day, minutes_per_day, first, last)
 }
 
 // Repeats the span from `from` to `to`, which are minutes on the clock since Monday began, every
@@ -106,12 +106,12 @@ fn repeated(
 ) -> List<Span> {
   monday = clock.date(first).monday()
   var spans = List<Span>()
-  var shift = -period  // The span that began before this Monday may still be going on.
+  var offset = -period  // The span that began before this Monday may still be going on.
   loop {
-    (start, end) = (clock.reaches(monday, shift + from), clock.reaches(monday, shift + to))
+    (start, end) = (clock.reaches(monday, offset + from), clock.reaches(monday, offset + to))
     if start >= last { return spans }
     if max(start, first) < end { spans.push(Span { from: Minute(start), to: Minute(end) }) }
-    shift += period
+    offset += period
   }
 }
 
@@ -133,9 +133,9 @@ fn read_time_of_week(text: Str) -> TimeOfWeek? {
   (name, some(rest)) = text.cut(' ') else return none
   days = try day_names.find(name)
   minutes = try read_time_of_day(rest)
-  (days * day + minutes) % week
+  (days * minutes_per_day + minutes) % minutes_per_week
 }
 
 fn show_time_of_week(minutes: TimeOfWeek) -> Text {
-  "{day_names[minutes / day]} {show_time_of_day(minutes % day)}"
+  "{day_names[minutes / minutes_per_day]} {show_time_of_day(minutes % minutes_per_day)}"
 }
