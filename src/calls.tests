@@ -8,10 +8,10 @@ import ./terms
 fn stoppages_with(fields: Str, rows: [Text], work_ends_notice: Bool = false) -> List<Text> {
   sample = terms.read(sample_terms.replace(`"GR"`, `"GR"` + fields))
   contract = Terms { ..sample, work_ends_notice, ports: [sample.ports[0]] }
-  visits = port_log.read(log_at_volos(rows), contract)
+  log = port_log.read(log_at_volos(rows), contract)
 
   clock = contract.ports[0].clock
-  leg(visits[0], contract).call.spells
+  gather(log[0], contract).spells
     .filter(it => it.kind != :overtime and it.from < it.to)
     .map(it => "{it.label}: {clock.show(it.from)} to {clock.show(it.to)}")
 }
@@ -54,9 +54,9 @@ test "notice that's tendered late is still awaited, and its period ends with the
 
 test "a later port's days off follow its own calendar and its own clock" {
   contract = terms.read(sample_terms)
-  visits = port_log.read(sample_events.replace("2026-04-18", "2026-04-26"), contract)
+  log = port_log.read(sample_events.replace("2026-04-18", "2026-04-26"), contract)
   rome = contract.ports[1].clock
-  expect leg(visits[1], contract).call.spells
+  expect gather(log[1], contract).spells
       .filter(it => it.kind is :stoppage(:holiday | :sunday))
       .map(it => "{it.label}: {rome.show(it.from)} to {rome.show(it.to)}")
     == [

@@ -12,9 +12,14 @@ pub data Rules {
   exceptions_on_demurrage: List<Cause>,  // and these after it has run out
 }
 
-// One stay in port. The spells may overlap, and come in any order.
-pub data Call { arrived: Minute, completed: Minute, sailed: Minute, spells: List<Spell> }
-  where arrived <= completed <= sailed
+// One stay in port, ready to be counted.
+pub data Call {
+  arrived: Minute,
+  completed: Minute,
+  sailed: Minute,
+  allowed: Minute,      // this port's own allowance, before any is shared
+  spells: List<Spell>,  // these may overlap, and come in any order
+} where arrived <= completed <= sailed
 
 // The contract's rule for one hatch in one minute, in the words that the claims use.
 pub spec fn is_excused(spells: [Spell], exceptions: [Cause], hatch: Int, minute: Int) -> Bool {

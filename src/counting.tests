@@ -8,10 +8,14 @@ fn stop(cause: Cause, from: Minute, to: Minute, hatches: List<Int> = []) -> Spel
   Spell { kind: :stoppage(cause), from, to, hatches, label: cause.name }
 }
 
+// The tests give `count` its allowance, so the port's own plays no part.
+fn call_until(completed: Minute, sailed: Minute, spells: List<Spell>) -> Call {
+  Call { arrived: 0, completed, sailed, allowed: 0, spells }
+}
+
 // Counts a call that works from minute 0 to 100. Each line is (from, to, allowance, demurrage).
 fn counted(stoppages: List<Spell>, allowance: Int) -> List<(Int, Int, Int, Int)> {
-  sheet =
-    count(Call { arrived: 0, completed: 100, sailed: 100, spells: stoppages }, rules, allowance)
+  sheet = count(call_until(100, 100, stoppages), rules, allowance)
   sheet.lines.map(line => (Int(line.from), Int(line.to), Int(line.allowance), Int(line.demurrage)))
 }
 
@@ -40,10 +44,10 @@ test "the minute in which the allowance runs out is shared" {
 
 test "a remark names each stoppage, and nothing counts after the cargo is completed" {
   stoppages = [stop(:rain, 5, 30, [1]), stop(:strike, 5, 30)]
-  sheet = count(Call { arrived: 0, completed: 10, sailed: 40, spells: stoppages }, rules, 0)
+  sheet = count(call_until(10, 40, stoppages), rules, 0)
   expect sheet.demurrage == 40 and sheet.lines[2].remark == "cargo completed"
 
-  in_time = count(Call { arrived: 0, completed: 10, sailed: 10, spells: stoppages }, rules, 99)
+  in_time = count(call_until(10, 10, stoppages), rules, 99)
   expect in_time.lines.map(line => line.remark)
     == ["time counts", "rain + strike (not excepted): 3/4 counts"]
 }
@@ -56,7 +60,7 @@ data Drawn { cause: Cause, from: Early, to: Early, hatches: List<Hatch> }
 
 fn drawn_call(drawn: [Drawn]) -> Call {
   stoppages = drawn.map(it => stop(it.cause, it.from, it.to, it.hatches.map(hatch => Int(hatch))))
-  Call { arrived: 2, completed: 20, sailed: 23, spells: stoppages }
+  Call { arrived: 2, completed: 20, sailed: 23, allowed: 0, spells: stoppages }
 }
 
 test "matches a count that goes a minute and a hatch at a time" (
@@ -111,7 +115,7 @@ fn overtime(from: Minute, to: Minute, hatches: List<Int> = []) -> Spell {
 // Counts a call that works from minute 0 to 100, with every exception applying throughout.
 fn worked(stoppages: List<Spell>, spells: List<Spell>, allowance: Int) -> List<Text> {
   always = Rules { hatches: 4, exceptions: Cause.all, exceptions_on_demurrage: Cause.all }
-  call = Call { arrived: 0, completed: 100, sailed: 120, spells: stoppages + spells }
+  call = call_until(100, 120, stoppages + spells)
   count(call, always, allowance).lines
     .map(line => "{line.from}: {line.allowance + line.demurrage}, {line.remark}")
 }

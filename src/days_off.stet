@@ -1,7 +1,7 @@
 // Works out a call's days off: the calendar's holidays, and the Sundays or weekends.
 import time
 import ./holidays { DayOff, Holidays }
-import ./port_log { Visit }
+import ./port_log { LoggedCall }
 import ./spells { Cause, Spell }
 import ./terms { Port }
 import ./timesheet { Minute }
@@ -27,12 +27,12 @@ spec fn is_sunday(days: [DayOff], port: Port, minute: Int) -> Bool {
 
 // Says that `minute` is off for `cause` by the port's own clock, given the calendar's days. At a
 // port with a weekend, `:sunday` means the weekend and nothing else.
-pub spec fn is_day_off(days: [DayOff], visit: Visit, cause: Cause, minute: Int) -> Bool {
-  port = visit.port
+pub spec fn is_day_off(days: [DayOff], logged: LoggedCall, cause: Cause, minute: Int) -> Bool {
+  port = logged.port
   match cause {
     :holiday => is_holiday(days, port, minute)
     :sunday => if port.weekend is some(weekend) {
-      spans = weekend.between(port.clock, visit.time_of(:arrived), visit.time_of(:completed))
+      spans = weekend.between(port.clock, logged.time_of(:arrived), logged.time_of(:completed))
       is_within(spans, minute)
     } else {
       is_sunday(days, port, minute)
@@ -62,13 +62,13 @@ pub spec fn are_dates_of(
 }
 
 // Returns the holidays by date, and then the Sundays or weekends, which is their order in a remark.
-pub fn stoppages(visit: Visit) -> List<Spell> {
+pub fn stoppages(logged: LoggedCall) -> List<Spell> {
   claim if succeeds {
     every spell in result { spell.kind is :stoppage(:holiday | :sunday) }
   }
 
-  port = visit.port
-  (arrived, completed) = (visit.time_of(:arrived), visit.time_of(:completed))
+  port = logged.port
+  (arrived, completed) = (logged.time_of(:arrived), logged.time_of(:completed))
   (first, last) = calendar_dates(port, arrived, completed)
   listed = Holidays.days_off(port.country, first, last)
   weekly = if port.weekend is some(weekend) {

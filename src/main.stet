@@ -68,23 +68,23 @@ fn run(options: Options) {
     fail Failure { trouble: :refused, message: "{options.terms}: {e}" }
   }
 
-  visits = port_log.read(events_text, contract) catch e {
+  log = port_log.read(events_text, contract) catch e {
     fail Failure { trouble: :refused, message: "{options.events}: {e}" }
   }
 
-  legs = visits.map(visit => calls.leg(visit, contract) catch e {
-    fail Failure { trouble: :refused, message: "the calendar for {visit.port.name}: {e.reason}" }
+  gathered = log.map(logged => calls.gather(logged, contract) catch e {
+    fail Failure { trouble: :refused, message: "the calendar for {logged.port.name}: {e.reason}" }
   })
 
-  new_sheets = voyage.count(legs, contract.rules(), contract.sharing)
-  old_sheets = shadow.count(visits, contract) catch e {
+  new_sheets = voyage.count(gathered, contract.rules(), contract.sharing)
+  old_sheets = shadow.count(log, contract) catch e {
     fail Failure { trouble: :old_counter, message: "the old counter failed: {e}" }
   }
 
   text = report.heading(contract)
-    + report.statement("OLD COUNTER", contract, visits, old_sheets)
-    + report.statement("NEW COUNTER", contract, visits, new_sheets)
-    + report.disagreements(contract, visits, old_sheets, new_sheets)
+    + report.statement("OLD COUNTER", contract, log, old_sheets)
+    + report.statement("NEW COUNTER", contract, log, new_sheets)
+    + report.disagreements(contract, log, old_sheets, new_sheets)
   io.write_stdout(text) catch e {
     fail Failure { trouble: :output_lost, message: "the output is incomplete: {e}" }
   }

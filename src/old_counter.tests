@@ -53,8 +53,8 @@ Unreliable is OldCounter {
 test "if the old counter crashes or fails at any call, nothing is printed and the exit code is 4"
     with scenarios {
   var requests: List<Request> = [:open, :lines]
-  for visit in port_log.read(sample_events, terms.read(sample_terms)) {
-    for event in visit.events { requests.push(:receive(event)) }
+  for logged in port_log.read(sample_events, terms.read(sample_terms)) {
+    for event in logged.events { requests.push(:receive(event)) }
   }
 
   mishap = each(Mishap.all)
@@ -74,8 +74,8 @@ test "nothing that the old counter says changes the new statement" (
   allowance: Pace,
   demurrage: Pace,
 ) with scenarios {
-  for visit in port_log.read(sample_events, terms.read(sample_terms)) {
-    (from, to) = (visit.time_of(:arrived), visit.time_of(:sailed))
+  for logged in port_log.read(sample_events, terms.read(sample_terms)) {
+    (from, to) = (logged.time_of(:arrived), logged.time_of(:sailed))
     OldCounter.lines.answer_next([
       Line { from, to, allowance, demurrage, left: 0, remark: "made up" },
     ])

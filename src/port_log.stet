@@ -25,14 +25,14 @@ pub type Happening = reached(Milestone) | began(SpellKind) | ended(SpellKind)
 pub data Event { at: Minute, happening: Happening, hatches: List<Int> }
 
 // What the log says of one call. The spells are its events, paired up.
-pub data Visit {
+pub data LoggedCall {
   port: Port,
   events: List<Event> = [],
   times: Map<Milestone, Minute> = Map(),
   spells: List<Spell> = [],
 }
 
-pub fn Visit.time_of(self, milestone: Milestone) -> Minute {
+pub fn LoggedCall.time_of(self, milestone: Milestone) -> Minute {
   @times.get(milestone) else panic("a ship can't sail before reaching every milestone")
 }
 
@@ -49,8 +49,8 @@ data Row is csv.Csv { port: Text, time: Text, event: Text, hatches: Text }
 const padding = ascii_set(" \t")
 
 type Reading {
-  visits: List<Visit> = [],
-  current: Visit? = none,
+  finished: List<LoggedCall> = [],
+  current: LoggedCall? = none,
   unended: List<Event> = [],
   latest: Minute = 0,
 }
@@ -66,34 +66,34 @@ spec fn going_on(spells: [Spell], kind: SpellKind, hatch: Int, minute: Int) -> I
 
 // Says that in each minute, a hatch has as many spells of a kind as have begun and not ended. So
 // the end of one can't release it from another. Those in `unended` are still to be paired.
-spec fn is_paired(visit: Visit, unended: [Event]) -> Bool {
+spec fn is_paired(logged: LoggedCall, unended: [Event]) -> Bool {
   every kind: SpellKind, hatch: Int, minute: Int {
-    going_on(visit.spells, kind, hatch, minute) + so_far(unended, :began(kind), hatch, minute)
-      == so_far(visit.events, :began(kind), hatch, minute)
-        - so_far(visit.events, :ended(kind), hatch, minute)
+    going_on(logged.spells, kind, hatch, minute) + so_far(unended, :began(kind), hatch, minute)
+      == so_far(logged.events, :began(kind), hatch, minute)
+        - so_far(logged.events, :ended(kind), hatch, minute)
   }
 }
 
-// Says that the visit's times are those of its events.
-spec fn has_logged_times(visit: Visit) -> Bool {
+// Says that the call's times are those of its events.
+spec fn has_logged_times(logged: LoggedCall) -> Bool {
   every milestone: Milestone, at: Minute {
-    (visit.times.get(milestone) == at)
-      == any event in visit.events { event.happening == :reached(milestone) and event.at == at }
+    (logged.times.get(milestone) == at)
+      == any event in logged.events { event.happening == :reached(milestone) and event.at == at }
   }
 }
 
 // Says that each shift holds every hatch.
-spec fn shifts_whole_ship(visit: Visit) -> Bool {
-  every spell in visit.spells {
+spec fn shifts_whole_ship(logged: LoggedCall) -> Bool {
+  every spell in logged.spells {
     spell.kind != :stoppage(:shifting) or spell.hatches.size == 0
   }
 }
 
-spec fn is_faithful(visit: Visit, port: Port?, unended: [Event]) -> Bool {
-  port == visit.port
-    and has_logged_times(visit)
-    and is_paired(visit, unended)
-    and shifts_whole_ship(visit)
+spec fn is_faithful(logged: LoggedCall, port: Port?, unended: [Event]) -> Bool {
+  port == logged.port
+    and has_logged_times(logged)
+    and is_paired(logged, unended)
+    and shifts_whole_ship(logged)
 }
 
 spec fn have_begun(unended: [Event], now: Int) -> Bool {
@@ -101,20 +101,20 @@ spec fn have_begun(unended: [Event], now: Int) -> Bool {
 }
 
 spec fn Reading.is_sound(self, terms: Terms) -> Bool {
-  every at, visit in @visits { is_faithful(visit, terms.ports.get(at), []) }
+  every at, logged in @finished { is_faithful(logged, terms.ports.get(at), []) }
     and have_begun(@unended, @latest)
-    and if @current is some(visit) {
-      is_faithful(visit, terms.ports.get(@visits.size), @unended)
+    and if @current is some(logged) {
+      is_faithful(logged, terms.ports.get(@finished.size), @unended)
     } else {
       @unended.size == 0
     }
 }
 
-// Returns a Visit for each of the terms' ports.
-pub fn read(text: Str, terms: Terms) -> List<Visit> {
+// Returns a LoggedCall for each of the terms' ports.
+pub fn read(text: Str, terms: Terms) -> List<LoggedCall> {
   claim if succeeds {
     result.size == terms.ports.size
-      and every at, visit in result { is_faithful(visit, terms.ports[at], []) }
+      and every at, logged in result { is_faithful(logged, terms.ports[at], []) }
   }
 
   var rows = open_rows(text), reading = Reading {}
@@ -126,11 +126,11 @@ pub fn read(text: Str, terms: Terms) -> List<Visit> {
     reading.add(row, terms) catch Refusal(e) { fail BadLog { line: rows.line, reason: e.reason } }
   }
 
-  if terms.ports.get(reading.visits.size) is some(port) {
+  if terms.ports.get(reading.finished.size) is some(port) {
     fail BadLog { line: rows.line, reason: "the log ends before the ship sails from {port.name}" }
   }
 
-  reading.visits
+  reading.finished
 }
 
 // Any other column would take in what's typed by mistake, such as the rows between two ditto marks.
@@ -151,7 +151,8 @@ fn Reading.add(edit self, row: Row, terms: Terms) {
   proved require @is_sound(terms)
   claim if succeeds { @is_sound(terms) }
 
-  port = terms.ports.get(@visits.size) else fail Refusal { reason: "the terms have no more ports" }
+  port = terms.ports.get(@finished.size)
+    else fail Refusal { reason: "the terms have no more ports" }
   if row.port != port.name { fail Refusal { reason: "expected an event at {port.name}" } }
 
   event = parse_event(row, port, terms.hatches)
@@ -161,24 +162,24 @@ fn Reading.add(edit self, row: Row, terms: Terms) {
 
   @latest = event.at
 
-  has_started = @current is some(call) and call.times.has(:started)
+  has_started = @current is some(logged) and logged.times.has(:started)
   if event.happening == :began(:overtime) and not has_started {
     fail Refusal { reason: "'work started' has to come before 'overtime began'" }
   }
 
-  if @current is none and event.happening == :reached(:arrived) { @current = Visit { port } }
-  var visit = @current.take() else fail Refusal { reason: "the ship hasn't arrived yet" }
-  visit.record(event, edit @unended)
+  if @current is none and event.happening == :reached(:arrived) { @current = LoggedCall { port } }
+  var logged = @current.take() else fail Refusal { reason: "the ship hasn't arrived yet" }
+  logged.record(event, edit @unended)
   if event.happening != :reached(:sailed) {
-    @current = visit
+    @current = logged
   } else if @unended.first() is some(start) {
     fail Refusal { reason: "the {start.label()} of {port.clock.show(start.at)} hasn't ended" }
   } else {
-    @visits.push(visit)
+    @finished.push(logged)
   }
 }
 
-fn Visit.record(edit self, event: Event, edit unended: List<Event>) {
+fn LoggedCall.record(edit self, event: Event, edit unended: List<Event>) {
   proved require has_logged_times(self), is_paired(self, unended), have_begun(unended, event.at)
   proved require shifts_whole_ship(self)
   proved require event.happening != :ended(:stoppage(:shifting)) or event.hatches.size == 0
@@ -199,7 +200,7 @@ fn Visit.record(edit self, event: Event, edit unended: List<Event>) {
   @events.push(event)
 }
 
-fn Visit.reach(edit self, milestone: Milestone, at: Minute) {
+fn LoggedCall.reach(edit self, milestone: Milestone, at: Minute) {
   if @times.has(milestone) {
     fail Refusal { reason: "this call already has '{milestone.words}'" }
   }

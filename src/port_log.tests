@@ -1,7 +1,7 @@
 import ./helpers { sample_events, sample_terms }
 import ./spells { Cause }
 
-fn read_edited(was: Str, now: Str) -> List<Visit> {
+fn read_edited(was: Str, now: Str) -> List<LoggedCall> {
   read(sample_events.replace(was, now), terms.read(sample_terms))
 }
 
@@ -96,8 +96,8 @@ test "the log has to have the terms' ports, in their order" {
 }
 
 test "spaces around the cells are ignored" {
-  expect read_edited(":00,", ":00 , ").map(visit => visit.events)
-    == read(sample_events, terms.read(sample_terms)).map(visit => visit.events)
+  expect read_edited(":00,", ":00 , ").map(logged => logged.events)
+    == read(sample_events, terms.read(sample_terms)).map(logged => logged.events)
 }
 
 test "overtime is paired as stoppages are, and isn't one of them" {
@@ -201,7 +201,7 @@ fn Layout.text(self, rows: [List<Text>]) -> Text {
 
 // Returns none if the log is refused.
 fn events_in(text: Str, contract: Terms) -> List<List<Event>>? {
-  (read(text, contract) catch _ { return none }).map(visit => visit.events)
+  (read(text, contract) catch _ { return none }).map(logged => logged.events)
 }
 
 test "a log is accepted with its four columns in any order, and with no others" (layout: Layout) {

@@ -3,7 +3,7 @@ import printf
 import unicode
 import ./comparison { Disagreement }
 import ./port_clock { PortClock }
-import ./port_log { Visit }
+import ./port_log { LoggedCall }
 import ./pricing { bill, price }
 import ./reconciliation { Reconciliation, reconcile }
 import ./terms { Money, Terms }
@@ -15,12 +15,12 @@ pub fn heading(terms: Terms) -> Text {
     + "\n{terms.sharing.meaning}\n"
 }
 
-// Returns one counter's statement, given its timesheet for each visit.
-pub fn statement(title: Str, terms: Terms, visits: [Visit], sheets: [Timesheet]) -> Text {
+// Returns one counter's statement, given its timesheet for each call.
+pub fn statement(title: Str, terms: Terms, log: [LoggedCall], sheets: [Timesheet]) -> Text {
   var text = "\n{title}\n"
-  for at, visit in visits {
+  for at, logged in log {
     sheet = sheets[at]
-    clock = visit.port.clock
+    clock = logged.port.clock
     var rows: List<List<Text>> = [["From", "To", "Allowance", "Left", "Demurrage", "Remarks"]]
     for line in sheet.lines {
       rows.push([
@@ -42,7 +42,7 @@ pub fn statement(title: Str, terms: Terms, visits: [Visit], sheets: [Timesheet])
       span(sheet.demurrage, terms),
       due,
     ])
-    text.add("\n{port_heading(visit)}\n")
+    text.add("\n{port_heading(logged)}\n")
     text.add(unicode.format_table(rows, [:left, :left, :right, :right, :right]))
   }
 
@@ -52,7 +52,7 @@ pub fn statement(title: Str, terms: Terms, visits: [Visit], sheets: [Timesheet])
 // Returns each interval on which the counters disagree with its cost, and then the two bills.
 pub fn disagreements(
   terms: Terms,
-  visits: [Visit],
+  log: [LoggedCall],
   by_old: [Timesheet],
   by_new: [Timesheet],
 ) -> Text {
@@ -63,14 +63,14 @@ pub fn disagreements(
   text.add("demurrage rate, which only reaches the bill later, if the allowance runs out.\n")
 
   Reconciliation { by_port, old_bill, cost, rounding, new_bill } = reconcile(by_old, by_new, terms)
-  for at, visit in visits {
-    text.add("\n{port_heading(visit)}\n")
+  for at, logged in log {
+    text.add("\n{port_heading(logged)}\n")
     found = by_port[at]
     text.add(
       if found.is_empty() {
         "The counters agree.\n"
       } else {
-        priced(found, visit.port.clock, terms)
+        priced(found, logged.port.clock, terms)
       }
     )
   }
@@ -109,9 +109,9 @@ fn account(line: Line) -> Text {
   if line.left == 0 { "on demurrage, {line.remark}" } else { line.remark }
 }
 
-fn port_heading(visit: Visit) -> Text {
-  port = visit.port
-  arrived = port.clock.date(visit.time_of(:arrived))
+fn port_heading(logged: LoggedCall) -> Text {
+  port = logged.port
+  arrived = port.clock.date(logged.time_of(:arrived))
   "{plain(port.name)}, arrived {arrived}, allowed {port.allowance} ({port.clock} time)"
 }
 

@@ -30,5 +30,5 @@ test "a name can't add a line to the report" {
   expect heading(forged).lines().size == 2
 
   port = terms.Port { ..forged.ports[0], name: "Volos\nForged" }
-  expect port_heading(Visit { port, times: Map.of_pairs([(:arrived, 0)]) }).lines().size == 1
+  expect port_heading(LoggedCall { port, times: Map.of_pairs([(:arrived, 0)]) }).lines().size == 1
 }

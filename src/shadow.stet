@@ -2,7 +2,7 @@
 // here.
 import tasks
 import ./old_counter { Counter, OldCounter }
-import ./port_log { Visit }
+import ./port_log { LoggedCall }
 import ./terms { Terms }
 import ./timesheet { Line, Minute, Timesheet }
 
@@ -20,16 +20,16 @@ pub Crashed is Shown {
   fn text(self) -> Text { "it crashed" }
 }
 
-// Says that each visit has a timesheet, which runs from arrival to sailing.
-spec fn has_each_minute(sheets: [Timesheet], visits: [Visit]) -> Bool {
-  sheets.size == visits.size and every at, visit in visits {
-    visit.times.get(:arrived) == sheets[at].from and visit.times.get(:sailed) == sheets[at].to
+// Says that each call has a timesheet, which runs from arrival to sailing.
+spec fn has_each_minute(sheets: [Timesheet], log: [LoggedCall]) -> Bool {
+  sheets.size == log.size and every at, logged in log {
+    logged.times.get(:arrived) == sheets[at].from and logged.times.get(:sailed) == sheets[at].to
   }
 }
 
-// Returns the old counter's statement for each visit.
-pub fn count(visits: [Visit], terms: Terms) -> List<Timesheet> {
-  claim if succeeds { has_each_minute(result, visits) }
+// Returns the old counter's statement for each call.
+pub fn count(log: [LoggedCall], terms: Terms) -> List<Timesheet> {
+  claim if succeeds { has_each_minute(result, log) }
 
   // No failure of the old counter is passed over.
   claim if OldCounter.open failed _ or OldCounter.receive failed _ or OldCounter.lines failed _ {
@@ -48,20 +48,20 @@ pub fn count(visits: [Visit], terms: Terms) -> List<Timesheet> {
   }
 
   // A call panics if Python's process is lost, or if its answer doesn't fit its type.
-  tasks.isolated(() => replay(visits, terms)) catch tasks.StopReport(_) { fail Crashed {} }
+  tasks.isolated(() => replay(log, terms)) catch tasks.StopReport(_) { fail Crashed {} }
 }
 
-fn replay(visits: [Visit], terms: Terms) -> List<Timesheet> {
+fn replay(log: [LoggedCall], terms: Terms) -> List<Timesheet> {
   (ports, rules) = (old_counter.ports(terms), old_counter.rules(terms))
   var counter = Counter.open(ports, rules, terms.sharing, terms.work_ends_notice)
   var sheets = List<Timesheet>()
-  for visit in visits {
-    for event in visit.events {
+  for logged in log {
+    for event in logged.events {
       if old_counter.is_told_of(event) { counter.receive(event) }
     }
 
-    sheet = checked(counter.lines(), visit.time_of(:arrived), visit.time_of(:sailed))
-      else fail BrokenStatement { port: visit.port.name }
+    sheet = checked(counter.lines(), logged.time_of(:arrived), logged.time_of(:sailed))
+      else fail BrokenStatement { port: logged.port.name }
     sheets.push(sheet)
   }
 

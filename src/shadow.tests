@@ -33,9 +33,9 @@ test "a statement that misses a minute, or has one twice, is refused" {
 
 test "a failure of the old counter is passed on" {
   contract = terms.read(sample_terms)
-  var visits = port_log.read(sample_events, contract)
-  _ = visits[0].events.remove(0)
-  expect count(visits, contract) fails glue.LibraryError {
+  var log = port_log.read(sample_events, contract)
+  _ = log[0].events.remove(0)
+  expect count(log, contract) fails glue.LibraryError {
     message: "ValueError: tendered while the ship is at sea",
   }
 }
