@@ -2,10 +2,10 @@
 import time
 import ./holidays { DayOff, Holidays }
 import ./port_log { LoggedCall }
+import ./spans { Span, is_within }
 import ./spells { Cause, Spell }
 import ./terms { Port }
 import ./timesheet { Minute }
-import ./working_week { is_within }
 
 spec fn is_holiday(days: [DayOff], port: Port, minute: Int) -> Bool {
   any day in days {
@@ -14,15 +14,13 @@ spec fn is_holiday(days: [DayOff], port: Port, minute: Int) -> Bool {
         port.clock.reaches(day.date, hours.from - 24 * 60) <= minute
           and minute < port.clock.reaches(day.date, hours.to + 24 * 60)
       } else {
-        port.clock.day(day.date).0 <= minute < port.clock.day(day.date).1
+        port.clock.day(day.date).covers(minute)
       }
   }
 }
 
 spec fn is_sunday(days: [DayOff], port: Port, minute: Int) -> Bool {
-  any day in days {
-    day.is_sunday and port.clock.day(day.date).0 <= minute < port.clock.day(day.date).1
-  }
+  any day in days { day.is_sunday and port.clock.day(day.date).covers(minute) }
 }
 
 // Says that `minute` is off for `cause` by the port's own clock, given the calendar's days. At a
@@ -54,8 +52,8 @@ pub spec fn are_dates_of(
   if port.holiday_hours is some(hours) {
     first.day_number() <= clock.date(from).day_number()
       and last.day_number() >= clock.date(to).day_number()
-      and (if first.plus_days(-1) is some(date) { hours.around(clock, date).1 <= from })
-      and (if last.plus_days(1) is some(date) { hours.around(clock, date).0 >= to })
+      and (if first.plus_days(-1) is some(date) { hours.around(clock, date).to <= from })
+      and (if last.plus_days(1) is some(date) { hours.around(clock, date).from >= to })
   } else {
     first == clock.date(from) and last == clock.date(to)
   }
@@ -72,12 +70,7 @@ pub fn stoppages(logged: LoggedCall) -> List<Spell> {
   (first, last) = calendar_dates(port, arrived, completed)
   listed = Holidays.days_off(port.country, first, last)
   weekly = if port.weekend is some(weekend) {
-    weekend.between(port.clock, arrived, completed).map(span => Spell {
-      kind: :stoppage(:sunday),
-      from: span.from,
-      to: span.to,
-      label: "weekend",
-    })
+    weekend.between(port.clock, arrived, completed).map(span => stoppage(:sunday, span, "weekend"))
   } else {
     sundays(listed, port)
   }
@@ -93,8 +86,8 @@ fn calendar_dates(port: Port, from: Minute, to: Minute) -> (time.Date, time.Date
   clock = port.clock
   var first = clock.date(from), last = clock.date(to)
   if port.holiday_hours is some(hours) {
-    while first.plus_days(-1) is some(date) and hours.around(clock, date).1 > from { first = date }
-    while last.plus_days(1) is some(date) and hours.around(clock, date).0 < to { last = date }
+    while first.plus_days(-1) is some(date) and hours.around(clock, date).to > from { first = date }
+    while last.plus_days(1) is some(date) and hours.around(clock, date).from < to { last = date }
   }
 
   (first, last)
@@ -103,19 +96,22 @@ fn calendar_dates(port: Port, from: Minute, to: Minute) -> (time.Date, time.Date
 fn holidays(listed: [DayOff], port: Port) -> List<Spell> {
   listed.filter_map(day => {
     label = try day.holiday
-    if port.holiday_hours is some(hours) {
-      (from, to) = hours.around(port.clock, day.date)
-      Spell { kind: :stoppage(:holiday), from: Minute(from), to: Minute(to), label }
+    span = if port.holiday_hours is some(hours) {
+      hours.around(port.clock, day.date)
     } else {
-      (from, to) = port.clock.day(day.date)
-      Spell { kind: :stoppage(:holiday), from, to, label }
+      port.clock.day(day.date)
     }
+
+    stoppage(:holiday, span, label)
   })
 }
 
 fn sundays(listed: [DayOff], port: Port) -> List<Spell> {
-  listed.filter(day => day.is_sunday).map(day => {
-    (from, to) = port.clock.day(day.date)
-    Spell { kind: :stoppage(:sunday), from, to, label: "Sunday" }
-  })
+  listed
+    .filter(day => day.is_sunday)
+    .map(day => stoppage(:sunday, port.clock.day(day.date), "Sunday"))
+}
+
+fn stoppage(cause: Cause, span: Span, label: Str) -> Spell {
+  Spell { kind: :stoppage(cause), from: Minute(span.from), to: Minute(span.to), label }
 }

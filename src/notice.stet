@@ -1,9 +1,10 @@
 // Works out how long a ship is under notice. That's from her arrival, through any wait for notice
 // to be tendered and for the office to open, to the end of the notice period.
 import ./port_log { Milestone, LoggedCall }
+import ./spans { Span, first_outside, is_within }
 import ./spells { Spell }
 import ./timesheet { Minute }
-import ./working_week { OfficeHours, Span, first_outside, is_within, nights }
+import ./working_week { OfficeHours, nights }
 
 spec fn has_reached(logged: LoggedCall, milestone: Milestone, minute: Int) -> Bool {
   logged.times.get(milestone) is some(at) and at <= minute

@@ -3,6 +3,7 @@
 import time
 import tzdata
 import zone
+import ./spans { Span }
 import ./timesheet { Minute }
 
 pub type PortClock { name: Text, time_zone: zone.Zone }
@@ -86,9 +87,9 @@ pub fn PortClock.date(self, minute: Minute) -> time.Date {
 }
 
 // Returns when a date in the holiday calendar's years begins and ends.
-pub fn PortClock.day(self, date: time.Date) -> (Minute, Minute) {
+pub fn PortClock.day(self, date: time.Date) -> Span {
   next = date.plus_days(1) else panic("the calendar ends long before the year 9999")
-  (@midnight(date), @midnight(next))
+  Span { from: @midnight(date), to: @midnight(next) }
 }
 
 fn PortClock.midnight(self, date: time.Date) -> Minute {

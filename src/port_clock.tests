@@ -8,8 +8,8 @@ test "a local time reads back" {
 
 test "the days on which the clocks change have 23 and 25 hours" {
   (date, hours) = each(("2026-03-29 12:00", 23), ("2026-10-25 12:00", 25))
-  (start, end) = athens().day(athens().date(athens().parse(date)))
-  expect end - start == hours * 60
+  day = athens().day(athens().date(athens().parse(date)))
+  expect day.to - day.from == hours * 60
 }
 
 test "each day of a year runs from one local midnight to the next" {
@@ -19,7 +19,8 @@ test "each day of a year runs from one local midnight to the next" {
   first = time.Date { year, month: 1, day: 1 }
   var midnight = clock.parse("{first} 00:00")
   for date in first.through(time.Date { year, month: 12, day: 31 }) {
-    (start, end) = clock.day(date)
+    day = clock.day(date)
+    (start, end) = (Minute(day.from), Minute(day.to))
     expect start == midnight and clock.show(end).ends_with(" 00:00")
     expect clock.date(start) == date and clock.date(end - 1) == date
     midnight = end

@@ -1,6 +1,7 @@
 // The terms that describe a port's working week, and the real minutes that they come to.
 import time
 import ./port_clock { PortClock }
+import ./spans { Span }
 import ./timesheet { Minute }
 
 const minutes_per_day = 24 * 60
@@ -12,32 +13,6 @@ pub type TimeOfDay = Int where 0 <= it <= minutes_per_day
 
 // Minutes on the port's clock since Monday began.
 pub type TimeOfWeek = Int where 0 <= it < minutes_per_week
-
-// The minutes from `from` up to `to`.
-pub data Span { from: Minute, to: Minute }
-
-pub spec fn is_within(spans: [Span], minute: Int) -> Bool {
-  any span in spans { span.from <= minute < span.to }
-}
-
-// Returns the first minute, at or after `from`, that's in none of the spans.
-pub fn first_outside(spans: [Span], from: Minute) -> Minute {
-  claim result >= from and not is_within(spans, result)
-  claim every minute in from..result { is_within(spans, minute) }
-
-  sorted = spans.sorted_by(span => span.from)
-  var first = from
-  for at, span in sorted {
-    // A span that's been passed can't hold a later `first`, since it began before the one that
-    // moved `first` there, and so was already over.
-    invariant first >= from and every minute in from..first { is_within(spans, minute) }
-    invariant every done in 0..at { not (sorted[done].from <= first < sorted[done].to) }
-
-    if span.from <= first < span.to { first = span.to }
-  }
-
-  first
-}
 
 // Every week, from `from` until `to` next comes round.
 pub data Weekend { from: TimeOfWeek, to: TimeOfWeek } where from != to
@@ -82,8 +57,11 @@ pub Hours is Shown, FromText {
 }
 
 // Returns when the first time comes on the day before `date`, and the second on the day after.
-pub fn Hours.around(self, clock: PortClock, date: time.Date) -> (Int, Int) {
-  (clock.reaches(date, @from - minutes_per_day), clock.reaches(date, @to + minutes_per_day))
+pub fn Hours.around(self, clock: PortClock, date: time.Date) -> Span {
+  Span {
+    from: clock.reaches(date, @from - minutes_per_day),
+    to: clock.reaches(date, @to + minutes_per_day),
+  }
 }
 
 pub type OfficeHours = Hours where it.from < it.to, "must open before they close"
@@ -108,9 +86,13 @@ fn repeated(
   var spans = List<Span>()
   var offset = -period  // The span that began before this Monday may still be going on.
   loop {
-    (start, end) = (clock.reaches(monday, offset + from), clock.reaches(monday, offset + to))
-    if start >= last { return spans }
-    if max(start, first) < end { spans.push(Span { from: Minute(start), to: Minute(end) }) }
+    span = Span {
+      from: clock.reaches(monday, offset + from),
+      to: clock.reaches(monday, offset + to),
+    }
+
+    if span.from >= last { return spans }
+    if max(span.from, first) < span.to { spans.push(span) }
     offset += period
   }
 }

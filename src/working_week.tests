@@ -1,7 +1,7 @@
 import ./helpers { athens }
 
 fn shown(spans: [Span]) -> List<Text> {
-  spans.map(span => "{athens().show(span.from)} to {athens().show(span.to)}")
+  spans.map(span => "{athens().show(Minute(span.from))} to {athens().show(Minute(span.to))}")
 }
 
 fn weekends(written: Str, first: Str, last: Str) -> List<Text> {
