@@ -18,14 +18,13 @@
     by UTC.
 
 ## Other rules
-- The notice period runs through rain and days off.
 - A logged holiday shuts the office even if it names only some hatches.
 - A ship that arrives on demurrage gets a notice period only if `exceptions_on_demurrage` lists
   `notice`. That also holds at a port that is allowed no time. So one minute left in a shared
   allowance earns the whole notice period, and none earns nothing.
 - An excepted stoppage stops the clock even if work went on, apart from what `unless_used` changes.
 - A Sunday or a calendar holiday runs from local midnight to midnight, unless the port's working week
-  says otherwise. A holiday that's moved by decree stays on its usual date.
+  says otherwise.
 - A call is refused if `holiday_hours` would stretch a date that the calendar doesn't cover into the
   cargo's time, as on the evening of 31 December 2099.
 - In a remark, the logged stoppages and shifts are in the order that they ended, and so are the
@@ -38,10 +37,3 @@
   that they showed twice, unless it has its offset, as in `2026-10-25 03:30+02:00`.
 - Events at the same minute happen in the log's order.
 - The log has to cover every port in the terms, and each stoppage has to end by the time of sailing.
-- A disagreement's cost is what it changes on the bill during that interval. Miscounted allowance
-  costs nothing until the allowance runs out, so its worth at the demurrage rate is shown beside it.
-- Each port's demurrage and each disagreement's cost is rounded to the cent by itself, with halves
-  away from zero. Any cents that this leaves over are shown as rounding.
-- The old counter remembers one stoppage at a time, and deducts a stoppage on a day off twice. So its
-  lines, and even its bill, can be negative.
-- If the input is refused, no statement is printed.

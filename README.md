@@ -1,12 +1,29 @@
 # The Ship's Waiting Clock
 
-A contract allows so much time for loading, and charges *demurrage* for the rest. The office's older
-Python counter, legacy/port_time.py, goes wrong when stoppages overlap. This command keeps its
-holiday calendar, counts the voyage both the old way and a new way, prints each timed statement, and
-prices every interval on which they disagree.
+A shipowner's contract allows so much time for loading, and charges for the rest. The office's older
+Python counter, legacy/port_time.py, goes wrong when two reasons to stop the clock overlap. It
+remembers only one at a time, and it deducts one that falls on a day off twice. This command keeps that
+program's holiday calendar, and counts a voyage both the old way and a new way. It prints a timed
+statement from each counter, and prices every interval on which they disagree.
+
+## The words that it uses
+- A **call** is one stay in port, from arriving to sailing. A voyage has one or more.
+- The **allowance** is the time that the contract gives for working the cargo at a port, at no charge.
+- **Demurrage** is the charge for time that counts after the allowance has run out. The ship is then
+  *on demurrage*.
+- **Notice** is the ship's word that she's ready, which she *tenders* after arriving. The port then has
+  a *notice period* to get ready for her. She's *under notice* from her arrival until that period is
+  over, and uses no allowance in that time. The period runs through rain, shifts and days off.
+- A **hatch** is the opening to one of the ship's holds. Each is worked by itself, so with two of five
+  hatches idle, three fifths of the time counts.
+- A **stoppage** is anything that may stop the clock, such as rain, a breakdown or a holiday. It only
+  does so if it's *excepted*, which means that the contract lets that time off.
+- A **day off** is a holiday, a Sunday, or the weekend at a port that has one.
+- A **shift** is a move of the ship, from the anchorage to a berth or between berths.
 
 ## Running it
-Building needs Python 3.11 or later and a C compiler. Keep the whole of out/ together.
+Building needs Stet, Python 3.11 or later and a C compiler. Keep the whole of out/ together. The
+command takes two files, which are the contract's terms and the log of what happened in port.
 
     stet release -o out/waiting-clock
     out/waiting-clock sample/terms.json sample/events.csv
@@ -19,61 +36,64 @@ That prints [sample/report.txt](sample/report.txt), which ends:
 
 The exit code is 0 whether or not the counters agree. It's 1 if the terms or the log are refused, 2
 for a wrong argument or a file that can't be read, 3 if output was lost, and 4 if the old counter fails.
+With 1, 2 or 4, no statement is printed.
 
-**The terms** are JSON, as in [sample/terms.json](sample/terms.json). Every field is required,
-apart from a port's [working week](#the-working-week).
+## Reading the report
+The report has the old counter's statement, then the new counter's, and then their disagreements. A
+statement has a table for each call. These lines are from the sample's new statement for Volos.
+
+    From              To                Allowance      Left  Demurrage  Remarks
+    Wed 08 Apr 13:00  Thu 09 Apr 07:00   18:00:00  30:00:00          -  time counts
+    Thu 09 Apr 07:00  Thu 09 Apr 10:00    1:48:00  28:12:00          -  breakdown at hatches 2 3: 3/5 counts
+
+- **From** and **To** are times on the port's clock.
+- **Allowance** is how much of the allowance the line uses, and **Left** is how much remains at its end.
+- **Demurrage** is how much of the line's time is charged for. The Total row gives its price.
+- **Remarks** says what was going on. It lists notice, the calendar's holidays by date, Sunday or the
+  weekend, the logged stoppages and then overtime, as in `weekend + overtime at hatches 1 2: 2/5 counts`.
+
+Lengths are hours, minutes and seconds of the whole ship's time, and a dash means none. So the three
+hours above, with three of five hatches working, use 1:48:00. Nothing counts once the cargo is
+completed. Because the old counter can deduct time twice, its lines and even its bill can be negative.
+
+Each disagreement is an interval that the counters count differently. Its figures are the new
+counter's less the old one's, and its last column has both remarks.
+- **Demurrage** is the difference in time that's charged for, and **Cost** is the price of that. The
+  costs are what changes the bill.
+- **Allowance** is the difference in allowance that's used, and **Worth** is what that would come to at
+  the demurrage rate. Worth isn't added to the bill. Miscounted allowance costs nothing until the
+  allowance runs out, and then it shows as the cost of a later interval.
+
+In the sample, the two disagreements at Volos cost nothing, but together they're worth USD 4,500. They
+make the allowance run out six hours sooner at Ravenna, and that interval costs the USD 4,500.
+
+Each port's demurrage and each cost is rounded to the cent by itself, with halves away from zero. Any
+cents that this leaves over are shown as Rounding, above the new counter's bill.
+
+## The terms
+The terms are JSON, as in [sample/terms.json](sample/terms.json). Every field is required, apart from
+a port's [working week](#the-working-week).
 
 | Field | Meaning |
 |-|-|
-| `vessel`, `currency` | Printed on the report. |
-| `hatches` | 1 to 100. With two of five hatches idle, three fifths of the time counts. |
-| `demurrage_per_day` | The rate, up to a billion. Part of a day costs its share. |
-| `exceptions` | Which of `holiday`, `sunday`, `rain`, `breakdown` and `strike` stop the clock. `notice` and `shifting` always do, so listing them changes nothing. |
-| `exceptions_on_demurrage` | Which of those still do after the allowance runs out. `notice` and `shifting` needn't be in `exceptions` too. |
-| `work_ends_notice` | Whether starting work cuts the notice period short. |
-| `sharing` | `separate`, `carry_forward` (unused time goes to the next port), or `reversible` (one pool). |
-| `ports` | In order of calling: `name`, `country`, `time_zone`, `allowance` and `notice_period`. |
+| `vessel`, `currency` | These are printed on the report. |
+| `hatches` | This is how many hatches the ship has. |
+| `demurrage_per_day` | This is the rate of demurrage. Part of a day costs its share. |
+| `exceptions` | This lists which of `holiday`, `sunday`, `rain`, `breakdown` and `strike` stop the clock. `notice` and `shifting` always do, so listing them changes nothing. |
+| `exceptions_on_demurrage` | This lists which of those still do after the allowance runs out. `notice` and `shifting` needn't be in `exceptions` too. |
+| `work_ends_notice` | If this is true, starting work cuts the notice period short. |
+| `sharing` | With `separate`, each port has only its own allowance. With `carry_forward`, unused time goes to the next port. With `reversible`, the ports share one pool. |
+| `ports` | These are in order of calling. Each has a `name`, a `country`, a `time_zone`, an `allowance` and a `notice_period`. The last two are hours and minutes, as in `48:00`. |
 
-The calendar has the national holidays of CY, DE, GR and IT, from 2000 to 2099, with one list for all
-years. Log any other as a local `holiday`. **Italy's 4 October isn't in it, and has to be logged.**
+A port's country chooses its holidays. The terms are refused unless Europe/Athens goes with `GR`,
+Europe/Rome with `IT`, Europe/Berlin with `DE`, and Asia/Nicosia and Europe/Nicosia with `CY`.
 
-The terms are refused unless Europe/Athens goes with `GR`, Europe/Rome with `IT`, Europe/Berlin with
-`DE`, and Asia/Nicosia and Europe/Nicosia with `CY`. **Any other zone is taken at its word,** even one
-such as Europe/Vatican or Asia/Famagusta, so a wrong zone or country there still gives a wrong bill.
-
-**The log** is CSV in order of time, as in [sample/events.csv](sample/events.csv). Its columns are
-`port`, `time`, `event` and `hatches`, in any order. Any other is refused, even a nameless one, so keep
-remarks elsewhere. Times are local to the port, and have every digit, as in `2026-04-08 06:00`. Each call
-has `arrived`, `notice tendered`, `work started`, `cargo completed` and `sailed`.
-A stoppage is `rain`, `breakdown`, `strike` or a local `holiday`, followed by `began` or `ended`. Both
-of its events name the same hatches, or none for the whole ship.
-
-A time may end with an offset. That has to be the one that the port's clocks had at that moment, or
-UTC's, as in `Z` or `+00:00`. Any other is refused, and so is `-00:00`, so a range such as `10:00-10:30`
-isn't taken for a time. At a port that's behind UTC, a range that ends with its own offset, such as
-`02:00-03:00` at UTC-3, can't be told from a time, and is read as one.
-
-Overtime is logged in the same way, with `overtime began` and `overtime ended`, and is refused if it
-begins before `work started`.
-
-**Shifting,** from the anchorage to a berth or between berths, is logged with `shifting began` and
-`shifting ended`. They're paired as a stoppage's events are, and may come any number of times between
-arrival and sailing. The whole ship moves, so a row that names hatches is refused.
-- A shift stops the allowance for every hatch, even one on overtime, with nothing in the terms. Its
-  remark is `shifting`, among the logged stoppages, as in `rain + shifting`.
-- On demurrage it does the same if `exceptions_on_demurrage` lists `shifting`. **Otherwise a shift on
-  demurrage is charged,** and shows as `shifting (not excepted)`.
-- The notice period runs through a shift, which doesn't shut the office. After the cargo is completed,
-  a shift is checked and shows nowhere.
-- The old counter isn't told of shifting, in the log or in the terms, so what it changes shows among
-  the disagreements.
-
-## The working week
+### The working week
 Each port may have any of these four fields. [test/cases](test/cases) has examples, with their reports.
 
 | Field | Meaning |
 |-|-|
-| `"weekend": "Fri 17:00 to Mon 08:00"` | Every week, from the first time until the second next comes round. Days are `Mon` to `Sun`. One of 96 hours or more, as written, is refused, since it's most likely backwards. At this port `sunday` in either list of exceptions means the weekend, and a Sunday outside it is a working day. |
+| `"weekend": "Fri 17:00 to Mon 08:00"` | The weekend runs every week, from the first time until the second next comes round. Days are `Mon` to `Sun`. At this port `sunday` in either list of exceptions means the weekend, and a Sunday outside it is a working day. |
 | `"holiday_hours": "17:00 to 08:00"` | Each calendar holiday runs from the first time on the day before to the second on the day after, even if its own date is outside the call. A logged holiday lasts as logged. |
 | `"office_hours": "08:00 to 17:00"` | Notice takes effect in the first minute from its tender that's within these hours, and outside the weekend (or Sunday) and every holiday, logged ones too, excepted or not. Until then the ship is under notice, `awaiting office hours`. Whatever cuts the notice period short also ends that wait. |
 | `"unless_used": true` | No weekend, Sunday or holiday stops the clock of a hatch that's on overtime, before or on demurrage. Excepted rain, breakdown, strike, shifting and notice still do, and overtime doesn't open the office. Without this, overtime is checked and then ignored. |
@@ -83,11 +103,65 @@ end falls when the port's clock first reaches or passes that time. A value in an
 refused, and so are a weekend whose ends are the same moment of the week, and office hours that don't
 open before they close.
 
-A remark lists notice, the calendar's holidays by date, Sunday or the weekend, the logged stoppages and
-then overtime, as in `weekend + overtime at hatches 1 2: 2/5 counts`. The old counter isn't told of the
-working week or of overtime, so what they change shows among the disagreements.
+## The log
+The log is CSV in order of time, as in [sample/events.csv](sample/events.csv). Its columns are `port`,
+`time`, `event` and `hatches`, in any order. Any other is refused, even a nameless one, so keep remarks
+elsewhere. Each call has the events `arrived`, `notice tendered`, `work started`, `cargo completed` and
+`sailed`.
+
+**Times** are local to the port, and have every digit, as in `2026-04-08 06:00`. A time may end with an
+offset. That has to be the one that the port's clocks had at that moment, or UTC's, as in `Z` or
+`+00:00`. Any other is refused, and so is `-00:00`, so a range such as `10:00-10:30` isn't taken for a
+time.
+
+**A stoppage** is logged as `rain`, `breakdown`, `strike` or a local `holiday`, followed by `began` or
+`ended`. Both of its events name the same hatches, as in `2 3`, or none for the whole ship.
+
+**Overtime** is logged in the same way, with `overtime began` and `overtime ended`, and is refused if it
+begins before `work started`. It only changes the count at a port with `unless_used`.
+
+**A shift** is logged with `shifting began` and `shifting ended`. They're paired as a stoppage's events
+are, and may come any number of times between arrival and sailing. The whole ship moves, so a row that
+names hatches is refused.
+- A shift stops the allowance for every hatch, even one on overtime, with nothing in the terms. Its
+  remark is `shifting`, among the logged stoppages, as in `rain + shifting`.
+- On demurrage it does the same if `exceptions_on_demurrage` lists `shifting`. **Otherwise a shift on
+  demurrage is charged,** and shows as `shifting (not excepted)`.
+- A shift doesn't shut the office. After the cargo is completed, a shift is checked and shows nowhere.
+
+The old counter isn't told of the working week, overtime or shifting, in the log or in the terms. So
+what they change shows among the disagreements.
+
+## Limits
+**These can give a wrong bill without a warning.**
+- The calendar has only national holidays, with one list for all years. Log any other as a local
+  `holiday`. Italy's 4 October isn't in it, and has to be logged.
+- A holiday that's been moved can't be taken out of the calendar. Its new date can be logged, but its
+  usual date is still a holiday.
+- Any zone but the five that are named above is taken at its word, even one such as Europe/Vatican or
+  Asia/Famagusta. So a wrong zone or country there isn't noticed.
+- A rate of `18.000` is read as 18.00, and not as eighteen thousand. The report's first line shows the
+  rate that was read.
+- At a port that's behind UTC, a range that ends with the port's own offset, such as `02:00-03:00` at
+  UTC-3, can't be told from a time, and is read as one.
+- The old counter's bill can depend on the order of two rows in one minute. If one stoppage begins as
+  another ends, and the `began` row comes first, it forgets the one that began. The new bill is the same
+  either way.
+
+**Input beyond these is refused.**
+- The calendar covers CY, DE, GR and IT, from 2000 to 2099.
+- A ship has 1 to 100 hatches, and the rate is at most a billion a day.
+- A weekend is shorter than 96 hours, as written, since a longer one is most likely backwards.
+
+**Very large input is slow.**
+- A call's counting time grows with the square of its events. One with 40,000 takes several seconds,
+  and one with 80,000 half a minute.
+- Each line names every stoppage that's going on, so the report grows with the square of the number
+  that overlap.
+- Neither the calendar nor the old counter has a time limit.
 
 ## What's proved
+Stet's compiler proves the claims that are written beside the code, when you run `stet prove`.
 The proofs cover every input, but don't show that the command finishes, or that it never panics.
 
 Each group of rules below is proved of one step of the work. **The printed report is only tested,** so
@@ -159,16 +233,17 @@ weekend and office day begins and ends.
 ## What's checked on every run
 Nothing is proved of the Python. Its statement is refused unless it has each minute in port exactly
 once, and so is a value that doesn't fit its type. A crash of the calendar ends the command with a
-panic (exit code 101). Neither the calendar nor the old counter has a time limit.
+panic (exit code 101).
 
 ## What's only tested
-Besides what's named above: reading the terms, the old counter's arithmetic and the other exit codes.
+Besides what's named above, reading the terms, the old counter's arithmetic and the other exit codes
+are only tested. `stet test --scripts` runs the tests.
 
 - **Every printed time, figure and remark** is compared with a model that goes a minute at a time
-  (src/model.tests and src/audit.tests). Its voyages have up to three ports in the four countries, 1
-  to 100 hatches, odd minutes and cents, local holidays, working weeks, overtime, shifts that are
-  let off or charged, and both changes of the clocks. The order of the names in a remark is checked by
-  examples.
+  (src/model.tests, which src/generated.tests runs). Its voyages have up to three calls of up to 130
+  hours' work in the four countries, 1 to 100 hatches, odd minutes and cents, ties, local holidays,
+  working weeks, overtime, shifts that are let off or charged, and both changes of the clocks. The order
+  of the names in a remark is checked by examples.
 - **Slips in the input** are tried by kind: each quarter hour of offset in drawn zones, ranges of times,
   ditto marks in each pair of the sample's rows, every zone with each country, and weekends of any length.
 - **The calendar** is compared with each country's full list for 2026, and with Easter in every
@@ -176,7 +251,3 @@ Besides what's named above: reading the terms, the old counter's arithmetic and 
 - **The two counters** agree when no stoppages overlap, the ship doesn't shift and no port has a working
   week. A stoppage on a day off counts as an overlap. So does one that begins in the minute that another
   ends, if the `began` row comes first.
-
-A call's counting time grows with the square of its events. One with 40,000 takes several seconds,
-and one with 80,000 half a minute. Each line names every stoppage that's going on, so the report grows
-with the square of the number that overlap.
