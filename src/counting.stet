@@ -130,7 +130,7 @@ fn next_line(call: Call, rules: Rules, from: Minute, left: Int) -> Line {
 
   // If the allowance runs out partway through a minute, that minute gets a line of its own.
   to = if allowance == 0 { change } else { from + min(change - from, left / allowance) }
-  remark = describe(stoppages, overtime, exceptions, counting, rules.hatches)
+  remark = describe(stoppages + overtime, exceptions, counting, rules.hatches)
   Line { from, to, allowance, demurrage: counting - allowance, left, remark }
 }
 
@@ -141,7 +141,7 @@ fn going_on(spells: [Spell], now: Minute) -> (List<Spell>, List<Spell>) {
 
   var stoppages = List<Spell>(), overtime = List<Spell>()
   for spell in spells {
-    if now < spell.from or now >= spell.to { continue }
+    if spell.to <= now or now < spell.from { continue }
     if spell.kind == :overtime { overtime.push(spell) } else { stoppages.push(spell) }
   }
 
@@ -164,8 +164,8 @@ fn hatches_counting(
   for hatch in 1..hatches + 1 {
     is_worked = overtime.any(spell => spell.is_at(hatch))
     is_stopped = stoppages.any(
-      stoppage => stoppage.is_excepted(exceptions)
-        and stoppage.is_at(hatch)
+      stoppage => stoppage.is_at(hatch)
+        and stoppage.is_excepted(exceptions)
         and not (is_worked and stoppage.is_day_off())
     )
     if not is_stopped { counting += 1 }
@@ -201,24 +201,15 @@ fn next_change(call: Call, now: Minute) -> Minute {
   change
 }
 
-// Names every stoppage, even those that don't stop the clock, since a reader will look for them.
-// Overtime comes after them.
-fn describe(
-  stoppages: [Spell],
-  overtime: [Spell],
-  exceptions: [Cause],
-  counting: Int,
-  hatches: Int,
-) -> Text {
-  if stoppages.is_empty() and overtime.is_empty() { return "time counts" }
-  stopped = stoppages.map(stoppage => {
-    if stoppage.is_excepted(exceptions) {
-      stoppage.label
-    } else {
-      "{stoppage.label} (not excepted)"
-    }
-  })
+// Names every spell, even a stoppage that doesn't stop the clock, since a reader will look for it.
+fn describe(take current: List<Spell>, exceptions: [Cause], counting: Int, hatches: Int) -> Text {
+  if current.is_empty() { return "time counts" }
+  var names = List<Text>()
+  for spell in take current {
+    applies = spell.kind == :overtime or spell.is_excepted(exceptions)
+    names.push(if applies { take spell.label } else { "{spell.label} (not excepted)" })
+  }
 
-  labels = (stopped + overtime.map(spell => spell.label)).join(" + ")
+  labels = names.join(" + ")
   if 0 < counting < hatches { "{labels}: {counting}/{hatches} counts" } else { labels }
 }

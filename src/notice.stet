@@ -1,6 +1,6 @@
 // Works out how long a ship is under notice. That's from her arrival, through any wait for notice
 // to be tendered and for the office to open, to the end of the notice period.
-import ./port_log { Milestone, LoggedCall }
+import ./port_log { LoggedCall, Milestone }
 import ./spans { Span, first_outside, is_within }
 import ./spells { Spell }
 import ./timesheet { Minute }
