@@ -128,6 +128,14 @@ fn next_line(call: Call, rules: Rules, from: Minute, left: Int) -> Line {
   allowance = min(counting, left)
   change = next_change(call, from)
 
+  // Until then the same spells are going on, so the same hatches are excused.
+  prove every minute in from..change {
+    every hatch: Int {
+      is_excused(call.spells, exceptions, hatch, minute)
+        == is_held(stoppages, overtime, exceptions, hatch)
+    }
+  }
+
   // If the allowance runs out partway through a minute, that minute gets a line of its own.
   to = if allowance == 0 { change } else { from + min(change - from, left / allowance) }
   remark = describe(stoppages + overtime, exceptions, counting, rules.hatches)

@@ -60,7 +60,7 @@ spec fn so_far(events: [Event], happening: Happening, hatch: Int, minute: Int) -
   events.count(it => it.happening == happening and it.at <= minute and includes(it.hatches, hatch))
 }
 
-spec fn going_on(spells: [Spell], kind: SpellKind, hatch: Int, minute: Int) -> Int {
+spec fn covering(spells: [Spell], kind: SpellKind, hatch: Int, minute: Int) -> Int {
   spells.count(it => it.kind == kind and it.covers(hatch, minute))
 }
 
@@ -68,7 +68,7 @@ spec fn going_on(spells: [Spell], kind: SpellKind, hatch: Int, minute: Int) -> I
 // the end of one can't release it from another. Those in `unended` are still to be paired.
 spec fn is_paired(logged: LoggedCall, unended: [Event]) -> Bool {
   every kind: SpellKind, hatch: Int, minute: Int {
-    going_on(logged.spells, kind, hatch, minute) + so_far(unended, :began(kind), hatch, minute)
+    covering(logged.spells, kind, hatch, minute) + so_far(unended, :began(kind), hatch, minute)
       == so_far(logged.events, :began(kind), hatch, minute)
         - so_far(logged.events, :ended(kind), hatch, minute)
   }
